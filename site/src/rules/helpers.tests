@@ -1,0 +1,22 @@
+import ./chains { Link }
+import ./comparison { Comparison, Verdict }
+
+// Reads comparisons such as "1<2 2=3 4>3", where "<" means "is clearer than", and numbers them
+// from 1.
+pub fn judged(script: Str) -> List<Comparison> {
+  var comparisons = List<Comparison>()
+  for word in script.words() {
+    verdict: Verdict = match word[1] {
+      '<' => :left_clearer
+      '=' => :alike
+      else => :right_clearer
+    }
+
+    (left, right) = (Int(word[0] - '0'), Int(word[2] - '0'))
+    comparisons.push(Comparison { number: comparisons.size + 1, left, right, verdict })
+  }
+
+  comparisons
+}
+
+pub fn numbers(chain: [Link]) -> List<Int> { chain.map(link => link.comparison.number) }
