@@ -20,3 +20,8 @@ pub fn judged(script: Str) -> List<Comparison> {
 }
 
 pub fn numbers(chain: [Link]) -> List<Int> { chain.map(link => link.comparison.number) }
+
+// What a grader with a perfect eye would say of two pieces that are this cloudy.
+pub fn honest_verdict(left: Int, right: Int) -> Verdict {
+  if left < right { :left_clearer } else if left == right { :alike } else { :right_clearer }
+}

@@ -1,0 +1,91 @@
+// Judgments conflict when they go round in a circle, so that a piece would be clearer than itself.
+// The shortest circle is a pair that was judged one way and then the other.
+import ./chains { Chain, Link, explore, is_chain, is_strict }
+import ./comparison { Comparison, PieceId, Truth, is_right }
+
+pub spec fn is_circle(chain: [Link], links: [Link]) -> Bool {
+  is_strict(chain) and is_chain(chain, links, chain[0].from, chain[0].from)
+}
+
+pub spec fn has_no_circle(links: [Link]) -> Bool {
+  every chain: Chain { not is_circle(chain, links) }
+}
+
+// Whether any of the conflicts rests on a comparison of these two pieces.
+pub fn is_disputed(conflicts: [Chain], one: PieceId, other: PieceId) -> Bool {
+  conflicts.any(circle => circle.any(link => link.comparison.is_between(one, other)))
+}
+
+// Reads the links in the order that they were made, and sets aside each that would close a circle.
+// So one slip makes one conflict, and doesn't spread to all that is judged after it.
+pub fn find_conflicts(links: [Link]) -> List<Chain> {
+  claim every circle in result { is_circle(circle, links) }
+  claim if result.is_empty() { has_no_circle(links) }
+
+  var accepted = List<Link>(), conflicts = List<Chain>()
+  for at, link in links {
+    invariant every earlier in accepted { links.has(earlier) }
+    invariant every circle in conflicts { is_circle(circle, links) }
+    invariant if conflicts.is_empty() { accepted == links[..at] }
+    invariant has_no_circle(accepted)
+
+    if way_back(accepted, link) is some(chain) {
+      if not is_reported(conflicts, link) { conflicts.push(chain + [link]) }
+    } else {
+      accepted.push(link)
+    }
+  }
+
+  conflicts
+}
+
+// Giving the same troublesome answer twice doesn't make a second conflict.
+fn is_reported(conflicts: [Chain], link: Link) -> Bool {
+  conflicts.any(circle => circle.last()?.comparison.agrees_with(link.comparison) else false)
+}
+
+// The chain of earlier links that this one contradicts, if there is one.
+fn way_back(earlier: [Link], link: Link) -> Chain? {
+  proved require has_no_circle(earlier)
+  claim if result is some(chain) {
+    is_chain(chain, earlier, link.to, link.from) and (link.is_strict() or is_strict(chain))
+  }
+
+  claim if result is none { has_no_circle(earlier + [link]) }
+
+  reach = explore(earlier, link.to, :opaque)
+  if reach.get(link.from) is some(chain) and (link.is_strict() or is_strict(chain)) { return chain }
+
+  prove every chain: Chain { not is_circle(chain, earlier + [link]) } by {
+    closes_no_circle(reach, earlier, link, chain)
+  }
+
+  none
+}
+
+proof fn closes_no_circle(reach: chains.Reach, earlier: [Link], link: Link, chain: [Link]) {
+  require has_no_circle(earlier) and not is_circle(chain, earlier)
+  require reach.has(link.to) and not is_strict(reach[link.to])
+  require every known in earlier + [link] { chains.is_followed(reach, known, :opaque) }
+  claim not is_circle(chain, earlier + [link])
+
+  if not is_circle(chain, earlier + [link]) { return }
+  at = chain.find(link) else return
+
+  // Starting just after the new link turns the circle into one that the search would have seen.
+  turned = chain[at + 1..] + chain[..at + 1]
+  prove is_chain(turned, earlier + [link], link.to, link.to)
+  prove is_strict(turned)
+  chains.nothing_is_missed(reach, turned, earlier + [link], link.to, :opaque, link.to)
+}
+
+// The grader is never accused falsely: however cloudy the pieces are, a conflict has a wrong
+// answer.
+pub proof fn a_conflict_has_a_mistake(circle: [Link], links: [Link], truth: Truth) {
+  require is_circle(circle, links)
+  claim any link in circle { not is_right(link.comparison, truth) }
+
+  if every link in circle { is_right(link.comparison, truth) } {
+    chains.chain_is_sound(circle, links, circle[0].from, circle[0].from, truth)
+  }
+}
