@@ -1,5 +1,7 @@
 import ./chains { Link }
 import ./comparison { Comparison, Verdict }
+import ./piece { Piece }
+import ./tray { Tray }
 
 // Reads comparisons such as "1<2 2=3 4>3", where "<" means "is clearer than", and numbers them
 // from 1.
@@ -24,4 +26,16 @@ pub fn numbers(chain: [Link]) -> List<Int> { chain.map(link => link.comparison.n
 // What a grader with a perfect eye would say of two pieces that are this cloudy.
 pub fn honest_verdict(left: Int, right: Int) -> Verdict {
   if left < right { :left_clearer } else if left == right { :alike } else { :right_clearer }
+}
+
+// A tray of the pieces 1 to 9, labeled P1 to P9. Its references are 1, 2, 3 and 4, in that order.
+pub fn tray_with(script: Str) -> Tray {
+  var made = Tray()
+  for id in 1..=9 { made.add_piece(Piece { label: "P{id}" }) }
+  for slot in 0..4 { made.change_ladder(:set_reference(slot, slot + 1)) }
+  for answer in judged(script) {
+    made.record(answer.left, answer.right, answer.verdict, :first_look)
+  }
+
+  made
 }

@@ -1,0 +1,176 @@
+// A tray is all that's saved: the pieces, the ladder of grades, and the log of comparisons. Only
+// the methods here can change one.
+import json { Json }
+import unicode
+import ./comparison { Comparison, Occasion, PieceId, Verdict }
+import ./piece { Name, Piece }
+
+pub const max_grades = 7
+
+pub type Refusal = no_such_piece | label_taken | already_a_reference | in_use | no_such_place
+
+pub type Tray {
+  pub readonly pieces: Map<PieceId, Piece>,
+  // These run from clear to opaque, and reference i stands between grade i and grade i + 1. A
+  // reference is none until a piece has been chosen for it.
+  pub readonly grades: List<Name>,
+  pub readonly references: List<PieceId?>,
+  pub readonly comparisons: List<Comparison>,
+  next_id: PieceId,
+}
+  claim every id, _ in @pieces { id < @next_id }
+  claim 2 <= @grades.size <= max_grades and @references.size == @grades.size - 1
+  claim every reference in @references {
+    if reference is some(id) { @pieces.has(id) }
+  }
+  // No piece is two references at once.
+  // allow(slow-guard): There are fewer references than max_grades.
+  claim every i, one in @references {
+    every j, other in @references { i == j or one is none or one != other }
+  }
+  claim every i, made in @comparisons {
+    made.number == i + 1 and @pieces.has(made.left) and @pieces.has(made.right)
+  }
+
+pub Tray is Json
+
+pub fn Tray.new() -> Tray {
+  Tray {
+    pieces: Map(),
+    grades: ["Clear", "Hazy", "Cloudy", "Milky", "Opaque"],
+    references: [none, none, none, none],
+    comparisons: [],
+    next_id: 1,
+  }
+}
+
+pub fn Tray.is_reference(self, id: PieceId) -> Bool { @references.has(some(id)) }
+
+// The grader tells pieces apart by their labels, so "ba-1" and "BA-1" count as the same.
+pub fn Tray.find_label(self, label: Str) -> PieceId? {
+  wanted = unicode.name_key(label)
+  for id, piece in @pieces {
+    if unicode.name_key(piece.label) == wanted { return id }
+  }
+
+  none
+}
+
+pub fn Tray.add_piece(edit self, piece: Piece) -> ignorable PieceId {
+  claim @comparisons == old @comparisons
+  claim every id, known in old @pieces { @pieces.get(id) == known }
+  claim if succeeds { @pieces.get(result) == piece }
+
+  if @find_label(piece.label) is not none { fail Refusal.label_taken }
+  @pieces[@next_id] = piece
+  @next_id += 1
+  @next_id - 1
+}
+
+pub fn Tray.describe_piece(edit self, id: PieceId, piece: Piece) {
+  claim @comparisons == old @comparisons
+
+  if not @pieces.has(id) { fail Refusal.no_such_piece }
+  if @find_label(piece.label) is some(owner) and owner != id { fail Refusal.label_taken }
+  @pieces[id] = piece
+}
+
+// Other grades may rest on a piece's comparisons, so only a piece that has none can be deleted.
+pub fn Tray.can_delete(self, id: PieceId) -> Bool {
+  not @is_reference(id) and not @comparisons.any(made => made.involves(id))
+}
+
+pub fn Tray.delete_piece(edit self, id: PieceId) {
+  claim @comparisons == old @comparisons
+  claim every other, known in old @pieces { other == id or @pieces.get(other) == known }
+
+  if not @can_delete(id) { fail Refusal.in_use }
+  @pieces.retain((other, _) => other != id)
+}
+
+// Whether every comparison is still in the log, with its pieces and its answer. It may have been
+// withdrawn.
+pub spec fn keeps_log(before: [Comparison], after: [Comparison]) -> Bool {
+  before.size <= after.size and every i, made in before {
+    after[i] == made or after[i] == Comparison { ..made, is_withdrawn: true }
+  }
+}
+
+pub fn Tray.record(edit self, left: PieceId, right: PieceId, verdict: Verdict, occasion: Occasion) {
+  claim succeeds == (left != right and @pieces.has(left) and @pieces.has(right))
+  claim keeps_log(old @comparisons, @comparisons)
+  claim if succeeds {
+    @comparisons.last()
+      == Comparison { number: old @comparisons.size + 1, left, right, verdict, occasion }
+  }
+
+  // Only a second look withdraws anything, and only the other answers for its own pair.
+  claim every i, made in old @comparisons {
+    @comparisons[i] == made or (occasion == :second_look and made.is_between(left, right))
+  }
+
+  if left == right or not @pieces.has(left) or not @pieces.has(right) { fail Refusal.no_such_piece }
+  latest = Comparison { number: @comparisons.size + 1, left, right, verdict, occasion }
+  if occasion == :second_look {
+    for edit made in @comparisons {
+      if made.is_between(left, right) and not made.agrees_with(latest) { made.is_withdrawn = true }
+    }
+  }
+
+  @comparisons.push(latest)
+}
+
+// A withdrawn comparison stays in the log, and can be restored, but is no longer evidence.
+pub fn Tray.set_withdrawn(edit self, number: Int, is_withdrawn: Bool) {
+  claim @comparisons == (old @comparisons).map(made => {
+    if made.number == number { Comparison { ..made, is_withdrawn } } else { made }
+  })
+
+  if 1 <= number <= @comparisons.size { @comparisons[number - 1].is_withdrawn = is_withdrawn }
+}
+
+// The ways to change the ladder. A slot is a position in `references`.
+pub type LadderChange =
+  | set_reference(slot: Int, piece: PieceId?)
+  | swap_references(slot: Int, other: Int)
+  | split_grade(grade: Int, new_name: Name)
+  | merge_grades(slot: Int)
+  | rename_grade(grade: Int, name: Name)
+
+pub fn Tray.change_ladder(edit self, change: LadderChange) {
+  // However the ladder changes, every comparison and every piece is kept as it was.
+  claim @comparisons == old @comparisons and identical(@pieces, old @pieces)
+  claim if fails { identical(self, old self) }
+  claim if change is :set_reference(slot, some(id)) {
+    if 0 <= slot < @references.size and @pieces.has(id) and not (old self).is_reference(id) {
+      succeeds
+        and @references[slot] == id
+        and every i, reference in old @references { i == slot or @references[i] == reference }
+    }
+  }
+
+  slots = @references.size
+  match change {
+    :set_reference(slot, piece) if 0 <= slot < slots => {
+      if piece is some(id) {
+        if not @pieces.has(id) { fail Refusal.no_such_piece }
+        if @is_reference(id) { fail Refusal.already_a_reference }
+      }
+
+      @references[slot] = piece
+    }
+    :swap_references(slot, other) if 0 <= slot < slots and 0 <= other < slots => {
+      @references.swap(slot, other)
+    }
+    :split_grade(grade, new_name) if 0 <= grade < @grades.size < max_grades => {
+      @grades.insert(grade + 1, new_name)
+      @references.insert(grade, none)
+    }
+    :merge_grades(slot) if 0 <= slot < slots and slots > 1 => {
+      _ = @grades.remove(slot + 1)
+      _ = @references.remove(slot)
+    }
+    :rename_grade(grade, name) if 0 <= grade < @grades.size => @grades[grade] = name
+    else => fail Refusal.no_such_place
+  }
+}
