@@ -83,17 +83,33 @@ pub spec fn is_followed(reach: Reach, link: Link, toward: Toward) -> Bool {
   is_strict(far) or not (is_strict(near) or link.is_strict())
 }
 
+spec fn are_real(reach: Reach, links: [Link], start: PieceId, toward: Toward) -> Bool {
+  every piece, chain in reach { joins(chain, links, start, toward, piece) }
+}
+
+// Whether a search has run to its end, and has found only real chains.
+pub spec fn is_explored(reach: Reach, links: [Link], start: PieceId, toward: Toward) -> Bool {
+  reach.has(start)
+    and (every link in links { is_followed(reach, link, toward) })
+    and are_real(reach, links, start, toward)
+}
+
 // Finds every piece that the links put on one side of `start`, or level with it.
 pub fn explore(links: [Link], start: PieceId, toward: Toward) -> Reach {
-  claim every piece, chain in result { joins(chain, links, start, toward, piece) }
-  claim result.has(start) and every link in links { is_followed(result, link, toward) }
+  claim is_explored(result, links, start, toward)
 
   var reach = Reach()
   reach[start] = []
   loop {
+    invariant reach.has(start) and are_real(reach, links, start, toward)
+
     var has_grown = false
-    for link in links {
+    for at, link in links {
+      invariant reach.has(start) and are_real(reach, links, start, toward)
+      invariant has_grown or every done in links[..at] { is_followed(reach, done, toward) }
+
       if better_chain(reach, link, toward) is some(chain) {
+        prove joins(chain, links, start, toward, link.far_end(toward))
         reach[link.far_end(toward)] = chain
         has_grown = true
       }

@@ -1,0 +1,122 @@
+// A survey is what a tray's comparisons show: which of them conflict, and which side of each
+// reference the rest put each piece on.
+import ./chains { Chain, Link, Reach, Toward, explore, is_chain, is_strict, links_of }
+import ./comparison { PieceId }
+import ./conflicts { find_conflicts, is_disputed }
+import ./tray { Tray }
+
+pub type Survey {
+  pub readonly tray: Tray,
+  pub readonly conflicts: List<Chain>,
+  // The links that count as evidence.
+  pub readonly trusted: List<Link>,
+  // For each reference, the pieces that are known to lie on that side of it.
+  toward_clear: List<Reach>,
+  toward_opaque: List<Reach>,
+}
+  claim @conflicts == find_conflicts(links_of(@tray.comparisons))
+  // A comparison counts unless it has been withdrawn, or its pair is part of a conflict.
+  claim every link: Link {
+    @trusted.has(link)
+      == (@tray.comparisons.has(link.comparison)
+        and not link.comparison.is_withdrawn
+        and not is_disputed(@conflicts, link.from, link.to))
+  }
+  claim are_explored(@toward_clear, @tray.references, @trusted, :clear)
+  claim are_explored(@toward_opaque, @tray.references, @trusted, :opaque)
+
+spec fn are_explored(
+  reaches: [Reach],
+  references: [PieceId?],
+  links: [Link],
+  toward: Toward,
+) -> Bool {
+  reaches.size == references.size and every slot, reference in references {
+    if reference is some(start) {
+      chains.is_explored(reaches[slot], links, start, toward)
+    } else {
+      reaches[slot].is_empty()
+    }
+  }
+}
+
+fn explore_each(references: [PieceId?], links: [Link], toward: Toward) -> List<Reach> {
+  claim are_explored(result, references, links, toward)
+
+  var reaches = List<Reach>()
+  for reference in references {
+    reaches.push(if reference is some(start) { explore(links, start, toward) } else { Reach() })
+  }
+
+  reaches
+}
+
+pub fn Survey.new(tray: Tray) -> Survey {
+  claim identical(result.tray, tray)
+
+  links = links_of(tray.comparisons)
+  found = find_conflicts(links)
+  trusted = links.filter(link => not is_disputed(found, link.from, link.to))
+  Survey {
+    tray,
+    conflicts: found,
+    toward_clear: explore_each(tray.references, trusted, :clear),
+    toward_opaque: explore_each(tray.references, trusted, :opaque),
+    trusted,
+  }
+}
+
+pub fn Survey.is_in_conflict(self, id: PieceId) -> Bool {
+  @conflicts.any(circle => circle.any(link => link.comparison.involves(id)))
+}
+
+// Whether this chain shows that the piece is cloudier than the reference in this slot.
+pub spec fn Survey.shows_beyond(self, chain: [Link], slot: Int, id: PieceId) -> Bool {
+  @tray.references.get(slot) is some(some(reference))
+    and is_chain(chain, @trusted, reference, id)
+    and is_strict(chain)
+}
+
+// Whether this chain shows that the piece is at least as clear as the reference in this slot.
+pub spec fn Survey.shows_within(self, chain: [Link], slot: Int, id: PieceId) -> Bool {
+  @tray.references.get(slot) is some(some(reference)) and is_chain(chain, @trusted, id, reference)
+}
+
+// The evidence that a piece is cloudier than a reference, if there is any.
+pub fn Survey.beyond(self, slot: Int, id: PieceId) -> Chain? {
+  claim if result is some(chain) { @shows_beyond(chain, slot, id) }
+  claim if result is none {
+    every chain: Chain { not @shows_beyond(chain, slot, id) }
+  }
+
+  reach = try @toward_opaque.get(slot)
+  prove every chain: Chain {
+    if @shows_beyond(chain, slot, id) { reach.has(id) and is_strict(reach[id]) }
+  } by {
+    if @tray.references[slot] is some(reference) {
+      chains.nothing_is_missed(reach, chain, @trusted, reference, :opaque, id)
+    }
+  }
+
+  found = try reach.get(id)
+  if is_strict(found) { found } else { none }
+}
+
+// The evidence that a piece is at least as clear as a reference, if there is any.
+pub fn Survey.within(self, slot: Int, id: PieceId) -> Chain? {
+  claim if result is some(chain) { @shows_within(chain, slot, id) }
+  claim if result is none {
+    every chain: Chain { not @shows_within(chain, slot, id) }
+  }
+
+  reach = try @toward_clear.get(slot)
+  prove every chain: Chain {
+    if @shows_within(chain, slot, id) { reach.has(id) }
+  } by {
+    if @tray.references[slot] is some(reference) {
+      chains.nothing_is_missed(reach, chain, @trusted, reference, :clear, id)
+    }
+  }
+
+  reach.get(id)
+}
