@@ -9,6 +9,9 @@ pub const max_grades = 7
 
 pub type Refusal = no_such_piece | label_taken | already_a_reference | in_use | no_such_place
 
+// Where a piece stood before the ladder changed. A grade is kept by name, since it may be gone.
+pub type FormerPlace = grade(Text) | reference(slot: Int)
+
 pub type Tray {
   pub readonly pieces: Map<PieceId, Piece>,
   // These run from clear to opaque, and reference i stands between grade i and grade i + 1. A
@@ -16,6 +19,8 @@ pub type Tray {
   pub readonly grades: List<Name>,
   pub readonly references: List<PieceId?>,
   pub readonly comparisons: List<Comparison>,
+  // The pieces that a change to the ladder has left without a grade.
+  pub readonly unsettled: Map<PieceId, FormerPlace>,
   next_id: PieceId,
 }
   claim every id, _ in @pieces { id < @next_id }
@@ -40,6 +45,7 @@ pub fn Tray.new() -> Tray {
     grades: ["Clear", "Hazy", "Cloudy", "Milky", "Opaque"],
     references: [none, none, none, none],
     comparisons: [],
+    unsettled: Map(),
     next_id: 1,
   }
 }
@@ -86,6 +92,7 @@ pub fn Tray.delete_piece(edit self, id: PieceId) {
 
   if not @can_delete(id) { fail Refusal.in_use }
   @pieces.retain((other, _) => other != id)
+  @unsettled.retain((other, _) => other != id)
 }
 
 // Whether every comparison is still in the log, with its pieces and its answer. It may have been
@@ -173,4 +180,8 @@ pub fn Tray.change_ladder(edit self, change: LadderChange) {
     :rename_grade(grade, name) if 0 <= grade < @grades.size => @grades[grade] = name
     else => fail Refusal.no_such_place
   }
+}
+
+pub fn Tray.set_unsettled(edit self, take unsettled: Map<PieceId, FormerPlace>) {
+  @unsettled = unsettled
 }

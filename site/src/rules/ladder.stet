@@ -1,0 +1,109 @@
+// The references are only pieces too, so the comparisons can leave their order in doubt, and a
+// change to one can leave other pieces without a grade.
+import ./chains { Chain }
+import ./comparison { PieceId }
+import ./conflicts { is_disputed }
+import ./grading { Standing, standing_of }
+import ./survey { Survey }
+import ./tray { FormerPlace, LadderChange, Tray }
+
+pub data Rung { slot: Int, id: PieceId }
+
+// `wrong` has the evidence that the upper reference is at least as clear as the lower.
+pub type Order = confirmed | unchecked | disputed | wrong(Chain)
+
+// Two references with no other between them. The lower one is meant to be the clearer.
+pub data Gap { lower: Rung, upper: Rung, order: Order }
+
+pub fn gaps(survey: Survey) -> List<Gap> {
+  var found = List<Gap>(), previous: Rung? = none
+  for slot, reference in survey.tray.references {
+    upper = Rung { slot, id: reference else continue }
+    if previous is some(lower) {
+      found.push(Gap { lower, upper, order: order_of(survey, lower, upper) })
+    }
+
+    previous = upper
+  }
+
+  found
+}
+
+fn order_of(survey: Survey, lower: Rung, upper: Rung) -> Order {
+  if survey.beyond(lower.slot, upper.id) is not none { return :confirmed }
+  if survey.within(lower.slot, upper.id) is some(chain) { return :wrong(chain) }
+  if is_disputed(survey.conflicts, lower.id, upper.id) { :disputed } else { :unchecked }
+}
+
+pub fn has_place(survey: Survey, id: PieceId) -> Bool {
+  standing_of(survey, id) is :graded(_) | :reference(_)
+}
+
+// Changes the ladder, and lists for another look each piece that this leaves without a place.
+pub fn changed(tray: Tray, change: LadderChange) -> Tray {
+  claim if succeeds {
+    result.comparisons == tray.comparisons and identical(result.pieces, tray.pieces)
+  }
+
+  var next = tray
+  next.change_ladder(change)
+  next.set_unsettled(left_unsettled(Survey(tray), Survey(next)))
+  next
+}
+
+fn left_unsettled(before: Survey, after: Survey) -> Map<PieceId, FormerPlace> {
+  // A piece is listed if it has no place now, and either it had one or it was listed already.
+  claim every id: PieceId {
+    result.has(id)
+      == (before.tray.pieces.has(id)
+        and not has_place(after, id)
+        and (has_place(before, id) or before.tray.unsettled.has(id)))
+  }
+
+  var unsettled = Map<PieceId, FormerPlace>()
+  for id, _ in before.tray.pieces {
+    if not has_place(after, id) and former_place(before, id) is some(place) {
+      unsettled[id] = place
+    }
+  }
+
+  unsettled
+}
+
+fn former_place(survey: Survey, id: PieceId) -> FormerPlace? {
+  match standing_of(survey, id) {
+    :graded(grade) => :grade(survey.tray.grades[grade])
+    :reference(slot) => :reference(slot)
+    else => survey.tray.unsettled.get(id)
+  }
+}
+
+// Takes the pieces that have found a place again off the list.
+pub fn settle(edit tray: Tray) {
+  claim tray.comparisons == old tray.comparisons and identical(tray.pieces, old tray.pieces)
+
+  if tray.unsettled.is_empty() { return }
+  now = Survey(tray)
+  var still_unsettled = tray.unsettled
+  still_unsettled.retain((id, _) => not has_place(now, id))
+  tray.set_unsettled(still_unsettled)
+}
+
+// What putting in a new reference would do to the pieces that have a grade now.
+pub data Forecast { kept: Int = 0, regraded: List<PieceId> = [], ungraded: List<PieceId> = [] }
+
+pub fn forecast(before: Survey, slot: Int, reference: PieceId) -> Forecast {
+  after = Survey(changed(before.tray, :set_reference(slot, reference)))
+  var outcome = Forecast {}
+  for id, _ in before.tray.pieces {
+    :graded(former) = standing_of(before, id) else continue
+    match standing_of(after, id) {
+      :reference(_) => {}
+      :graded(grade) if grade == former => outcome.kept += 1
+      :graded(_) => outcome.regraded.push(id)
+      else => outcome.ungraded.push(id)
+    }
+  }
+
+  outcome
+}
