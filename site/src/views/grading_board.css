@@ -1,0 +1,67 @@
+.ladder { display: flex; padding-top: 5.4rem }
+
+/* --milk is how far along the ladder a column is, so the columns cloud over as the amber does. */
+.grade {
+  --tone: color-mix(in oklab, #e99a0b, #efe3bd var(--milk));
+  flex: 1 1 0;
+  min-width: 0;
+  min-height: 17rem;
+  display: flex;
+  flex-direction: column;
+  border-top: 5px solid var(--tone);
+  background: linear-gradient(color-mix(in oklab, var(--tone) 16%, var(--sheet)), var(--sheet) 11rem);
+  border-bottom: 1px solid var(--rule);
+}
+.grade:first-child { border-radius: var(--radius) 0 0 var(--radius); border-left: 1px solid var(--rule) }
+.grade:last-child { border-radius: 0 var(--radius) var(--radius) 0; border-right: 1px solid var(--rule) }
+
+h2 { font-size: 1.15rem; overflow-wrap: anywhere }
+.grade h2 { text-align: center; padding: 0.7rem 0.4rem 0.2rem }
+
+/* A reference stands on the line between its two grades. */
+.divider { position: relative; flex: none; width: 2px; background: var(--brass) }
+.reference {
+  position: absolute;
+  bottom: calc(100% + 0.45rem);
+  left: 50%;
+  translate: -50%;
+  width: 5.6rem;
+  height: 4.7rem;
+  display: grid;
+  place-content: center;
+  justify-items: center;
+  padding: 0.2rem;
+  border: 2px solid var(--brass);
+  border-radius: 2.8rem 2.8rem 0.5rem 0.5rem;
+  background: var(--velvet);
+  color: #fbeed2;
+}
+.divider::before { content: ""; position: absolute; bottom: 100%; width: 2px; height: 0.5rem; background: inherit }
+.reference :global(.stone) { width: 3.2rem }
+.reference .label { max-width: 4.9rem; overflow: hidden; text-overflow: ellipsis; white-space: nowrap }
+
+.ungraded {
+  margin-top: 1rem;
+  padding: 0.7rem 0.5rem 0.2rem;
+  border: 1px solid var(--rule);
+  border-radius: var(--radius);
+  background: var(--sheet);
+}
+.ungraded h2 { padding-inline: 0.6rem }
+
+.tiles {
+  flex: 1;
+  display: grid;
+  grid-template-columns: repeat(auto-fill, minmax(4.4rem, 1fr));
+  align-content: start;
+  gap: 0.25rem;
+  margin: 0;
+  padding: 0.4rem;
+  list-style: none;
+}
+.ungraded .tiles { grid-template-columns: repeat(auto-fill, minmax(5.8rem, 1fr)); min-height: 4rem }
+
+.tile { display: grid; justify-items: center; width: 100%; padding: 0.35rem 0.1rem; border-radius: 8px; text-align: center }
+.tile :global(.stone) { width: 3.7rem; filter: drop-shadow(0 2px 2px #4a240040) }
+.label { font-size: 0.8rem; font-weight: 600; overflow-wrap: anywhere }
+.tile small { font-size: 0.72rem; line-height: 1.2; color: var(--muted-foreground) }

@@ -1,0 +1,23 @@
+// The phrases that several parts of the page share.
+import ./rules/grading { Standing }
+import ./rules/tray { Tray }
+
+// Lists words as "A", "A or B", or "A, B or C".
+pub fn listed(words: [Text], conjunction: Str) -> Text {
+  if words.size < 2 { return words.join("") }
+  "{words[..words.size - 1].join(", ")} {conjunction} {words[words.size - 1]}"
+}
+
+// The two grades that a reference stands between.
+pub fn boundary(tray: Tray, slot: Int) -> Text { "{tray.grades[slot]} and {tray.grades[slot + 1]}" }
+
+pub fn standing(tray: Tray, shown: Standing) -> Text {
+  match shown {
+    :reference(slot) => "Reference between {boundary(tray, slot)}"
+    :graded(grade) => tray.grades[grade]
+    :open(0, cloudiest) if cloudiest == tray.references.size => "Not placed"
+    :open(clearest, cloudiest) => "{tray.grades[clearest]} to {tray.grades[cloudiest]}"
+    :in_conflict => "In conflict"
+    :stranded => "No grade fits"
+  }
+}
