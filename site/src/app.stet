@@ -1,13 +1,16 @@
 // Amber Clarity Ladder: a board that grades amber from side-by-side comparisons.
+import ./views/bench { Bench }
 import ./views/grading_board { GradingBoard }
+import ./views/masthead { Masthead }
 import ./views/stone { StonePaints }
 
 view Page() {
   <div class="app">
     <StonePaints/>
-    <header class="masthead">
-      <h1>"Amber Clarity Ladder"</h1>
-    </header>
-    <main><GradingBoard/></main>
+    <Masthead/>
+    <main>
+      <div class="side"><Bench/></div>
+      <div class="work"><GradingBoard/></div>
+    </main>
   </div>
 }

@@ -1,10 +1,51 @@
-// The tray that's on the desk, and all that follows from it.
-import ./rules/board { Card, lay_out }
+// The tray that's on the desk, and all that follows from it. Every change goes through `change`.
+import storage
+import extra/undo
+import ./rules/board { lay_out }
+import ./rules/comparison { PieceId }
+import ./rules/ladder
 import ./rules/practice { practice_tray }
 import ./rules/survey { Survey }
+import ./rules/tray { Refusal, Tray }
 
+const undo_steps = 200
 const fresh_practice_tray = practice_tray()
 
-pub live tray = fresh_practice_tray
+var history = undo.History<Tray>.new(max_steps: undo_steps)
+
+// Undo is forgotten when another tab saves, or it would erase that tab's work.
+live saved_practice =
+  storage.slot("amber-practice-tray", fresh_practice_tray, on.outside_change: @history.clear())
+
+pub live tray = @saved_practice.value
 pub live survey = Survey(@tray)
 pub live board = lay_out(@survey)
+pub live can_undo = @history.can_undo()
+pub live can_redo = @history.can_redo()
+
+pub fn label(id: PieceId) -> Text { @tray.pieces.get(id)?.label else "" }
+
+// Makes a change as one step that can be undone. If it's refused, the tray stays as it was.
+pub fn change(make_change: fn(edit Tray) fails Refusal) fails Refusal {
+  @saved_practice.read_again()
+  var next = copy @tray
+  make_change(edit next)
+  ladder.settle(edit next)
+  if next == @tray { return }
+  @history.record(@tray)
+  save(next)
+}
+
+pub fn undo() {
+  @saved_practice.read_again()
+  var earlier = copy @tray
+  if @history.undo(edit earlier) { save(earlier) }
+}
+
+pub fn redo() {
+  @saved_practice.read_again()
+  var later = copy @tray
+  if @history.redo(edit later) { save(later) }
+}
+
+fn save(next: Tray) { @saved_practice.set(next) }

@@ -1,4 +1,5 @@
 // The phrases that several parts of the page share.
+import ./rules/comparison { Comparison }
 import ./rules/grading { Standing }
 import ./rules/tray { Tray }
 
@@ -20,4 +21,15 @@ pub fn standing(tray: Tray, shown: Standing) -> Text {
     :in_conflict => "In conflict"
     :stranded => "No grade fits"
   }
+}
+
+// Says a comparison from the side of its left piece, as in "BA-41 is cloudier than BA-12".
+pub fn judgment(tray: Tray, made: Comparison) -> Text {
+  relation = match made.verdict {
+    :left_clearer => "is clearer than"
+    :alike => "looks the same as"
+    :right_clearer => "is cloudier than"
+  }
+
+  "{tray.pieces[made.left].label} {relation} {tray.pieces[made.right].label}"
 }

@@ -65,3 +65,12 @@ h2 { font-size: 1.15rem; overflow-wrap: anywhere }
 .tile :global(.stone) { width: 3.7rem; filter: drop-shadow(0 2px 2px #4a240040) }
 .label { font-size: 0.8rem; font-weight: 600; overflow-wrap: anywhere }
 .tile small { font-size: 0.72rem; line-height: 1.2; color: var(--muted-foreground) }
+
+.tile.on-bench { background: #f7b33330; box-shadow: inset 0 0 0 2px #e99a0b }
+.reference.on-bench { border-color: #ffc453; box-shadow: 0 0 0 3px #f7b33380, 0 0 1.4rem #f7b333 }
+
+.ruled-out {
+  background: repeating-linear-gradient(135deg, transparent 0 7px, var(--rule) 7px 8px), var(--paper);
+  color: var(--muted-foreground);
+}
+.ruled-out .tile { opacity: 0.6 }

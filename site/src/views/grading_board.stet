@@ -1,6 +1,7 @@
 // The board: a column for each grade, the references between them, and the ungraded pieces below.
 import /site/src/desk
 import /site/src/rules/board { Card }
+import /site/src/sitting
 import /site/src/wording
 import ./stone { Stone, cloudiness_on_board }
 
@@ -24,6 +25,7 @@ view GradeColumn(grade: Int, name: Str) {
 
   <section
     class="grade"
+    class.ruled-out={sitting.is_possible(grade) == false}
     data-grade={grade}
     style.--milk="{100 * grade / desk.tray.references.size}%"
   >
@@ -36,7 +38,10 @@ view GradeColumn(grade: Int, name: Str) {
 
 view Reference(slot: Int, card: Card?) {
   <div class="divider">
-    <button class="plain reference">
+    <button
+      class="plain reference"
+      class.on-bench={card is some(chosen) and sitting.is_on_bench(chosen.id)}
+    >
       if card is some(chosen) {
         <Stone card={chosen} cloudiness={cloudiness_on_board(chosen, desk.tray.grades.size)}/>
         <span class="label">{chosen.piece.label}</span>
@@ -46,7 +51,7 @@ view Reference(slot: Int, card: Card?) {
 }
 
 view Tile(card: Card) {
-  <div class="tile">
+  <div class="tile" class.on-bench={sitting.is_on_bench(card.id)}>
     <Stone card={card} cloudiness={cloudiness_on_board(card, desk.tray.grades.size)}/>
     <span class="label">{card.piece.label}</span>
     if card.standing is not :graded(_) {

@@ -22,8 +22,8 @@ pub view StonePaints() {
         <stop offset="0" stop-color="white" stop-opacity="0.9"/>
         <stop offset="1" stop-color="white" stop-opacity="0"/>
       </radialGradient>
-      <pattern id="ruling" width="100" height="9" patternUnits="userSpaceOnUse">
-        <rect y="3.5" width="100" height="1.6" fill="#3a1a02"/>
+      <pattern id="ruling" width="100" height="7" patternUnits="userSpaceOnUse">
+        <rect y="3" width="100" height="1" fill="#3a1a02"/>
       </pattern>
     </defs>
   </svg>
@@ -36,10 +36,13 @@ pub view Stone(card: Card, cloudiness: F64?, is_on_ruling: Bool = false) {
 
   <svg class="stone" viewBox="0 0 100 84" aria-hidden="true" data-cloudiness={cloudiness}>
     if cloudiness is some(amount) {
+      if is_on_ruling {
+        <rect width="100" height="84" fill="url(#ruling)" opacity="0.75"/>
+      }
       <path d={@shape} fill={@tint.clear_color}/>
       <path d={@shape} fill="url(#glow)"/>
       <Spangles seed={card.id}/>
-      if is_on_ruling { <path d={@shape} fill="url(#ruling)" opacity="0.7"/> }
+      if is_on_ruling { <path d={@shape} fill="url(#ruling)" opacity="0.85"/> }
       <g opacity={amount}>
         <path d={@shape} fill={@tint.opaque_color}/>
         <path d={@shape} fill="url(#milk)"/>

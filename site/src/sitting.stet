@@ -1,0 +1,50 @@
+// What the page is asking now. This follows from the tray, and from a few wishes of the grader's
+// that last only until the page is closed.
+import ./desk
+import ./rules/comparison { PieceId, Verdict }
+import ./rules/grading { standing_of }
+import ./rules/questions { Question }
+
+// The next pair appears under the same buttons, so a double click mustn't answer that too.
+const pause_after_answer = 350ms
+
+var postponed = List<Question>()
+var answered_number = 0
+
+live agenda = questions.agenda(desk.survey, none)
+
+// A question that was put off waits for all the rest, and for those that were put off before it.
+pub live question = @agenda.min_by(waiting => @postponed.find(waiting) else -1)
+pub live can_postpone = @agenda.size > 1
+
+// The answer that was just given, until it's undone or withdrawn.
+pub live just_answered = desk.tray.comparisons.last_where(made => {
+  made.number == @answered_number and not made.is_withdrawn
+})
+
+// Whether the piece that's being narrowed down could still get this grade. It's none between
+// pieces.
+pub fn is_possible(grade: Int) -> Bool? {
+  asked = try @question
+  if asked.purpose != :place { return none }
+  :open(clearest, cloudiest) = standing_of(desk.survey, asked.left) else return none
+  clearest <= grade <= cloudiest
+}
+
+pub fn is_on_bench(id: PieceId) -> Bool { @question?.left == id or @question?.right == id }
+
+pub action answer(verdict: Verdict) {
+  skip if running
+
+  asked = copy @question else return
+  desk.change(tray => tray.record(asked.left, asked.right, verdict, asked.occasion()))
+  @answered_number = desk.tray.comparisons.size
+  @postponed.retain(other => other != asked)
+  await sleep(pause_after_answer)
+}
+
+pub fn postpone() {
+  asked = copy @question else return
+  @postponed.retain(other => other != asked)
+  @postponed.push(asked)
+}

@@ -1,0 +1,48 @@
+.bench {
+  display: grid;
+  gap: 0.7rem;
+  padding: 1.1rem;
+  border: 1px solid #4a351f;
+  border-radius: 14px;
+  background: radial-gradient(circle at 50% 38%, #553413, var(--velvet) 75%);
+  color: #fbeed2;
+  outline: none;
+}
+
+h2 { font-size: 1.35rem; font-weight: 400; text-align: center; overflow-wrap: anywhere }
+h2 b { color: #ffc453 }
+.reason { margin-top: -0.45rem; font-size: 0.85rem; color: #dcc7a1; text-align: center }
+
+.light-box {
+  display: grid;
+  grid-template-columns: 1fr 1fr;
+  border-radius: 10px;
+  background: radial-gradient(ellipse at 50% 40%, #fffef9 35%, #f8e9c6);
+  box-shadow: 0 0 2.2rem #ffc45340;
+  color: #2a1c11;
+  overflow: hidden;
+}
+
+figure { margin: 0; padding-block: 0.9rem 0.6rem; min-width: 0 }
+figure :global(.stone) { width: 100%; max-width: 14rem; margin-inline: auto; animation: set-down 300ms ease-out }
+figcaption { display: grid; padding: 0.3rem 0.4rem 0; font-size: 1rem; color: inherit; text-align: center; overflow-wrap: anywhere }
+figcaption small { min-height: 1.2em; font-size: 0.72rem; color: #6b5535 }
+
+@keyframes set-down { from { opacity: 0; translate: 0 -0.6rem } }
+@media (prefers-reduced-motion: reduce) { figure :global(.stone) { animation: none } }
+
+.answers { display: grid; grid-template-columns: 1fr 1fr; gap: 0.5rem }
+.answers button { height: auto; min-height: 2.4rem; padding-inline: 0.4rem; white-space: normal; overflow-wrap: anywhere }
+.answers button:not(.primary) { border: 1px solid #ffffff30; background: #ffffff0d; color: inherit }
+.answers button:not(.primary):enabled:hover { background: #ffffff22 }
+.answers .primary { min-height: 2.9rem; background: #f7b333; border-color: transparent; color: #2a1c11; font-weight: 600 }
+.answers .primary:hover { background: #ffc95c }
+
+.news { padding-top: 0.6rem; border-top: 1px solid #ffffff1f; font-size: 0.85rem; text-align: center; overflow-wrap: anywhere }
+.news:empty { position: absolute; border: 0 }
+.latest { color: #c5b08b }
+.outcome { font-weight: 600 }
+
+.idle { display: grid; justify-items: center; gap: 0.7rem; padding-block: 1.6rem; text-align: center }
+.idle > :global(svg) { width: 2.2rem; height: 2.2rem; color: #ffc453 }
+.idle p { font-size: 0.9rem; color: #dcc7a1 }

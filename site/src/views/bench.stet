@@ -1,0 +1,97 @@
+// The bench shows the two pieces to hold side by side, and takes the answer.
+import icons { Icon }
+import /site/src/desk
+import /site/src/rules/board { Card, card_of }
+import /site/src/rules/comparison { Comparison, Verdict }
+import /site/src/rules/grading { standing_of }
+import /site/src/rules/questions { Question }
+import /site/src/sitting
+import /site/src/wording
+import ./stone { Stone, pictured_cloudiness }
+
+pub view Bench() {
+  <section class="bench dark" id="bench" tabindex="-1" aria-label="Bench">
+    if sitting.question is some(question) { <Asking question={question}/> } else { <Idle/> }
+    <div class="news" role="status">
+      if sitting.just_answered is some(latest) {
+        <p class="latest">"#{latest.number} {wording.judgment(desk.tray, latest)}."</p>
+        if outcome(latest) is some(sentence) { <p class="outcome">{sentence}</p> }
+      }
+    </div>
+  </section>
+}
+
+view Asking(question: Question) {
+  left = card_of(desk.survey, question.left) else return
+  right = card_of(desk.survey, question.right) else return
+
+  <h2 aria-live="polite">
+    "Hold " <b>{left.piece.label}</b> " beside " <b>{right.piece.label}</b>
+  </h2>
+  <p class="reason">{reason(question, left)}</p>
+  <div class="light-box">
+    <Specimen key={left.id} card={left}/>
+    <Specimen key={right.id} card={right}/>
+  </div>
+  <div class="answers">
+    <Answer verdict={:left_clearer} label="{left.piece.label} is clearer"/>
+    <Answer verdict={:right_clearer} label="{right.piece.label} is clearer"/>
+    <Answer verdict={:alike} label="They look the same"/>
+    <button disabled={not sitting.can_postpone} on.click={sitting.postpone()}>
+      "Ask me later"
+    </button>
+  </div>
+}
+
+// A real piece is only sketched here, so that its present grade can't sway the answer.
+view Specimen(card: Card) {
+  <figure>
+    <Stone card={card} cloudiness={pictured_cloudiness(card)} is_on_ruling/>
+    <figcaption><b>{card.piece.label}</b><small>{card.piece.note}</small></figcaption>
+  </figure>
+}
+
+view Answer(verdict: Verdict, label: Str) {
+  <button class.primary={verdict != :alike} on.click={sitting.answer(verdict)}>{label}</button>
+}
+
+view Idle() {
+  <div class="idle">
+    <Icon name={icons.check_check}/>
+    <h2>"Every piece has its place"</h2>
+  </div>
+}
+
+fn reason(question: Question, left: Card) -> Text {
+  match question.purpose {
+    :place => match left.standing {
+      :open(clearest, cloudiest) if cloudiest - clearest < desk.tray.references.size => {
+        "It could still be {wording.listed(desk.tray.grades[clearest..cloudiest + 1], "or")}."
+      }
+      else => "Which one is easier to see through?"
+    }
+    :check_ladder => "Both are references. This checks that they're in order."
+    :second_look => "Take your time. This overrules any other answer for the pair."
+    // A repeat is only a fair test if it isn't announced.
+    :repeat | :chosen => "Which one is easier to see through?"
+  }
+}
+
+// What came of an answer, if it did more than narrow a piece down.
+fn outcome(latest: Comparison) -> Text? {
+  if desk.survey.conflicts.any(circle => circle.any(link => link.comparison.agrees_with(latest))) {
+    return if latest.occasion == :repeat {
+      "That was a repeat, and it's in conflict."
+    } else {
+      "That's in conflict with another answer."
+    }
+  }
+
+  if latest.occasion == :repeat {
+    original = try questions.original_of(desk.tray.comparisons, latest)
+    return "That was a repeat, and it {if original.agrees_with(latest) { "agreed" } else { "disagreed" }} with #{original.number}."
+  }
+
+  :graded(grade) = standing_of(desk.survey, latest.left) else return none
+  "{desk.label(latest.left)} is graded {desk.tray.grades[grade]}."
+}

@@ -1,0 +1,68 @@
+import test_tabs { css, open_tab, wait }
+import /site/src/helpers { answer, column, news, prompt, ungraded }
+
+with test_tabs
+
+test "a few answers narrow a piece down and move it to its column" {
+  tab = open_tab("/")
+  expect prompt(tab) == "Hold BA-41 beside BA-08"
+  expect tab.texts(css(".on-bench .label")) == ["BA-08", "BA-41"]
+
+  answer(tab, "BA-41 is clearer")
+  expect prompt(tab) == "Hold BA-41 beside BA-27"
+  expect tab.is_visible("It could still be Clear, Hazy or Cloudy.")
+  expect tab.texts(css(".ruled-out h2")) == ["Milky 2", "Opaque 1"]
+  expect tab.texts(css(".ungraded small"))[0] == "Clear to Cloudy"
+
+  answer(tab, "BA-41 is clearer")
+  expect ungraded(tab).has("BA-41")
+  answer(tab, "BA-12 is clearer")
+  expect news(tab) == ["#36 BA-41 is cloudier than BA-12.", "BA-41 is graded Hazy."]
+  expect column(tab, 1) == ["BA-22", "BA-10", "BA-41"] and not ungraded(tab).has("BA-41")
+}
+
+test "a piece that looks like a reference takes the clearer grade" {
+  tab = open_tab("/")
+  answer(tab, "They look the same")
+  expect news(tab) == ["#34 BA-41 looks the same as BA-08.", "BA-41 is graded Cloudy."]
+}
+
+test "the bench draws each practice piece as cloudy as it is" {
+  tab = open_tab("/")
+  expect tab.attribute(css("figure:first-child .stone > g"), "opacity") == "0.28"
+  expect tab.attribute(css("figure:last-child .stone > g"), "opacity") == "0.6"
+}
+
+test "a double click answers one question" {
+  tab = open_tab("/")
+  tab.double_click("BA-41 is clearer")
+  wait(1s)
+  expect news(tab) == ["#34 BA-41 is clearer than BA-08."]
+}
+
+test "a question that's put off waits for the others" {
+  tab = open_tab("/")
+  tab.click("Ask me later")
+  expect prompt(tab) == "Hold BA-42 beside BA-08"
+  for _ in 0..7 { tab.click("Ask me later") }
+  expect prompt(tab) == "Hold BA-41 beside BA-08"
+}
+
+test "an answer can be undone and redone, and outlasts a reload" {
+  tab = open_tab("/")
+  answer(tab, "They look the same")
+  tab.click("Undo")
+  expect prompt(tab) == "Hold BA-41 beside BA-08" and news(tab).is_empty()
+  expect tab.is_disabled("Undo")
+  tab.click("Redo")
+  tab.reload()
+  expect column(tab, 2) == ["BA-14", "BA-25", "BA-41"]
+}
+
+test "two tabs share their answers, and neither can undo the other's" {
+  (first, second) = (open_tab("/"), open_tab("/"))
+  answer(first, "They look the same")
+  answer(second, "They look the same")
+  expect column(first, 2) == ["BA-14", "BA-25", "BA-41", "BA-42"]
+  expect first.is_disabled("Undo") and second.is_enabled("Undo")
+}
