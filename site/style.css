@@ -9,6 +9,7 @@
   --sheet: light-dark(#fffdf8, #221b14);
   --rule: light-dark(#e4d8c2, #3b3024);
   --brass: light-dark(#a9782b, #b8893d);
+  --alarm: light-dark(#b3261e, #ff9c8f);
   --velvet: #2a1c11;
 }
 

@@ -1,4 +1,5 @@
 // Amber Clarity Ladder: a board that grades amber from side-by-side comparisons.
+import ./views/another_look { AnotherLook }
 import ./views/bench { Bench }
 import ./views/grading_board { GradingBoard }
 import ./views/masthead { Masthead }
@@ -9,7 +10,7 @@ view Page() {
     <StonePaints/>
     <Masthead/>
     <main>
-      <div class="side"><Bench/></div>
+      <div class="side"><Bench/><AnotherLook/></div>
       <div class="work"><GradingBoard/></div>
     </main>
   </div>

@@ -36,6 +36,10 @@ pub fn change(make_change: fn(edit Tray) fails Refusal) fails Refusal {
   save(next)
 }
 
+pub fn set_withdrawn(number: Int, is_withdrawn: Bool) {
+  change(it => it.set_withdrawn(number, is_withdrawn))
+}
+
 pub fn undo() {
   @saved_practice.read_again()
   var earlier = copy @tray

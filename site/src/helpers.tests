@@ -1,4 +1,15 @@
-import test_tabs { BrowserTab, css, wait }
+import json
+import test_tabs { BrowserTab, css, open_tab, wait }
+import ./rules/helpers { tray_with }
+
+// Opens the page on the pieces P1 to P9, of which the first four are the references, after answers
+// such as "5>2 5<3".
+pub fn open_with(script: Str) -> BrowserTab {
+  tab = open_tab("/")
+  tab.store(:local, "amber-practice-tray", json.encode(tray_with(script)))
+  tab.reload()
+  tab
+}
 
 // Presses one of the bench's buttons, and waits until it will take another answer.
 pub fn answer(tab: BrowserTab, button: Str) {
@@ -14,3 +25,8 @@ pub fn column(tab: BrowserTab, grade: Int) -> List<Text> {
 }
 
 pub fn ungraded(tab: BrowserTab) -> List<Text> { tab.texts(css(".ungraded .label")) }
+
+// The comparisons that are listed inside an element.
+pub fn evidence_in(tab: BrowserTab, selector: Str) -> List<Text> {
+  tab.texts(css("{selector} .says"))
+}

@@ -1,20 +1,31 @@
 // What the page is asking now. This follows from the tray, and from a few wishes of the grader's
 // that last only until the page is closed.
 import ./desk
-import ./rules/comparison { PieceId, Verdict }
+import ./rules/comparison { Comparison, PieceId, Verdict }
 import ./rules/grading { standing_of }
 import ./rules/questions { Question }
 
 // The next pair appears under the same buttons, so a double click mustn't answer that too.
 const pause_after_answer = 350ms
 
+// A pair that she has asked for, which comes before all that the page would ask.
+var requested: Question? = none
 var postponed = List<Question>()
 var answered_number = 0
 
 live agenda = questions.agenda(desk.survey, none)
 
-// A question that was put off waits for all the rest, and for those that were put off before it.
-pub live question = @agenda.min_by(waiting => @postponed.find(waiting) else -1)
+pub live question: Question? = {
+  if @requested is some(wanted)
+      and [wanted.left, wanted.right].all(id => desk.tray.pieces.has(id)) {
+    wanted
+  } else {
+    // A question that was put off waits for all the rest, and for those put off before it.
+    @agenda.min_by(waiting => @postponed.find(waiting) else -1)
+  }
+}
+
+pub live is_requested = @question is not none and @question == @requested
 pub live can_postpone = @agenda.size > 1
 
 // The answer that was just given, until it's undone or withdrawn.
@@ -38,6 +49,7 @@ pub action answer(verdict: Verdict) {
 
   asked = copy @question else return
   desk.change(tray => tray.record(asked.left, asked.right, verdict, asked.occasion()))
+  @requested = none
   @answered_number = desk.tray.comparisons.size
   @postponed.retain(other => other != asked)
   await sleep(pause_after_answer)
@@ -47,4 +59,15 @@ pub fn postpone() {
   asked = copy @question else return
   @postponed.retain(other => other != asked)
   @postponed.push(asked)
+}
+
+pub fn request(wanted: Question) {
+  @requested = wanted
+  Window.focus("bench")
+}
+
+pub fn cancel_request() { @requested = none }
+
+pub fn look_again(made: Comparison) {
+  request(Question { left: made.left, right: made.right, purpose: :second_look })
 }

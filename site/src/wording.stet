@@ -1,5 +1,5 @@
 // The phrases that several parts of the page share.
-import ./rules/comparison { Comparison }
+import ./rules/comparison { Comparison, Occasion }
 import ./rules/grading { Standing }
 import ./rules/tray { Tray }
 
@@ -32,4 +32,10 @@ pub fn judgment(tray: Tray, made: Comparison) -> Text {
   }
 
   "{tray.pieces[made.left].label} {relation} {tray.pieces[made.right].label}"
+}
+
+pub table occasion(shown: Occasion) -> Str {
+  :first_look  => "First look"
+  :repeat      => "Repeat"
+  :second_look => "Second look"
 }

@@ -3,6 +3,7 @@ import icons { Icon }
 import /site/src/desk
 import /site/src/rules/board { Card, card_of }
 import /site/src/rules/comparison { Comparison, Verdict }
+import /site/src/rules/conflicts { is_disputed }
 import /site/src/rules/grading { standing_of }
 import /site/src/rules/questions { Question }
 import /site/src/sitting
@@ -37,9 +38,13 @@ view Asking(question: Question) {
     <Answer verdict={:left_clearer} label="{left.piece.label} is clearer"/>
     <Answer verdict={:right_clearer} label="{right.piece.label} is clearer"/>
     <Answer verdict={:alike} label="They look the same"/>
-    <button disabled={not sitting.can_postpone} on.click={sitting.postpone()}>
-      "Ask me later"
-    </button>
+    if sitting.is_requested {
+      <button on.click={sitting.cancel_request()}>"Never mind"</button>
+    } else {
+      <button disabled={not sitting.can_postpone} on.click={sitting.postpone()}>
+        "Ask me later"
+      </button>
+    }
   </div>
 }
 
@@ -56,9 +61,20 @@ view Answer(verdict: Verdict, label: Str) {
 }
 
 view Idle() {
+  live spot_check = questions.repeat_question(desk.survey)
+
   <div class="idle">
-    <Icon name={icons.check_check}/>
-    <h2>"Every piece has its place"</h2>
+    if not desk.survey.conflicts.is_empty() {
+      <Icon name={icons.scale}/>
+      <h2>"Some answers conflict"</h2>
+      <p>"Look again at one of them, or withdraw the one that you doubt."</p>
+    } else {
+      <Icon name={icons.check_check}/>
+      <h2>"Every piece has its place"</h2>
+      if @spot_check is some(question) {
+        <button on.click={sitting.request(question)}>"Test my eye on an earlier pair"</button>
+      }
+    }
   </div>
 }
 
@@ -79,19 +95,20 @@ fn reason(question: Question, left: Card) -> Text {
 
 // What came of an answer, if it did more than narrow a piece down.
 fn outcome(latest: Comparison) -> Text? {
-  if desk.survey.conflicts.any(circle => circle.any(link => link.comparison.agrees_with(latest))) {
-    return if latest.occasion == :repeat {
-      "That was a repeat, and it's in conflict."
-    } else {
-      "That's in conflict with another answer."
-    }
-  }
-
   if latest.occasion == :repeat {
     original = try questions.original_of(desk.tray.comparisons, latest)
-    return "That was a repeat, and it {if original.agrees_with(latest) { "agreed" } else { "disagreed" }} with #{original.number}."
+    result_word = if original.agrees_with(latest) { "agreed" } else { "disagreed" }
+    return "That was a repeat, and it {result_word} with #{original.number}."
   }
 
-  :graded(grade) = standing_of(desk.survey, latest.left) else return none
-  "{desk.label(latest.left)} is graded {desk.tray.grades[grade]}."
+  if is_disputed(desk.survey.conflicts, latest.left, latest.right) {
+    return "That conflicts with what you've said before."
+  }
+
+  for id in [latest.left, latest.right] {
+    :graded(grade) = standing_of(desk.survey, id) else continue
+    return "{desk.label(id)} is graded {desk.tray.grades[grade]}."
+  }
+
+  none
 }

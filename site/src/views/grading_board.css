@@ -74,3 +74,4 @@ h2 { font-size: 1.15rem; overflow-wrap: anywhere }
   color: var(--muted-foreground);
 }
 .ruled-out .tile { opacity: 0.6 }
+.in-conflict small { color: var(--alarm); font-weight: 600 }

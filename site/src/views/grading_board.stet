@@ -51,7 +51,11 @@ view Reference(slot: Int, card: Card?) {
 }
 
 view Tile(card: Card) {
-  <div class="tile" class.on-bench={sitting.is_on_bench(card.id)}>
+  <div
+    class="tile"
+    class.in-conflict={card.standing == :in_conflict}
+    class.on-bench={sitting.is_on_bench(card.id)}
+  >
     <Stone card={card} cloudiness={cloudiness_on_board(card, desk.tray.grades.size)}/>
     <span class="label">{card.piece.label}</span>
     if card.standing is not :graded(_) {

@@ -1,0 +1,55 @@
+// Shows a chain of comparisons, each of which can be looked at again or withdrawn.
+import icons { Icon }
+import /site/src/desk
+import /site/src/rules/board { card_of }
+import /site/src/rules/chains { Link }
+import /site/src/rules/comparison { PieceId }
+import /site/src/sitting
+import /site/src/wording
+import ./stone { Stone, cloudiness_on_board }
+
+// `on.look_again` comes as a pair goes to the bench, so that a dialog can get out of the way.
+pub view Evidence(chain: [Link], on.look_again) {
+  <ol class="evidence">
+    for at, link in chain key at {
+      <EvidenceRow link={link} on.look_again={on.look_again()}/>
+    }
+  </ol>
+}
+
+view EvidenceRow(link: Link, on.look_again) {
+  made = link.comparison
+  relation = if link.is_strict() { "is clearer than" } else { "looks the same as" }
+
+  <li>
+    <span class="pair"><Chip id={link.from}/><Chip id={link.to}/></span>
+    <div>
+      <p class="says"><b>{desk.label(link.from)}</b> " {relation} " <b>{desk.label(link.to)}</b></p>
+      <small>"#{made.number} · {wording.occasion(made.occasion)}"</small>
+    </div>
+    <button
+      class="small"
+      aria-label="Look again at #{made.number}"
+      on.click={
+        sitting.look_again(made)
+        on.look_again()
+      }
+    >
+      "Look again"
+    </button>
+    <button
+      class="ghost icon small"
+      aria-label="Withdraw #{made.number}"
+      title="Withdraw"
+      on.click={desk.set_withdrawn(made.number, true)}
+    >
+      <Icon name={icons.eraser}/>
+    </button>
+  </li>
+}
+
+view Chip(id: PieceId) {
+  card = card_of(desk.survey, id) else return
+
+  <Stone card={card} cloudiness={cloudiness_on_board(card, desk.tray.grades.size)}/>
+}
