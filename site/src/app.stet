@@ -1,8 +1,10 @@
 // Amber Clarity Ladder: a board that grades amber from side-by-side comparisons.
+import ./dialogs
 import ./views/another_look { AnotherLook }
 import ./views/bench { Bench }
 import ./views/grading_board { GradingBoard }
 import ./views/masthead { Masthead }
+import ./views/piece_panel { PiecePanel }
 import ./views/stone { StonePaints }
 
 view Page() {
@@ -13,5 +15,14 @@ view Page() {
       <div class="side"><Bench/><AnotherLook/></div>
       <div class="work"><GradingBoard/></div>
     </main>
+    <OpenDialog/>
   </div>
+}
+
+view OpenDialog() {
+  shown = dialogs.current else return
+
+  match shown {
+    :piece(id) => <PiecePanel key={id} id={id}/>
+  }
 }

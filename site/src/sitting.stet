@@ -3,17 +3,18 @@
 import ./desk
 import ./rules/comparison { Comparison, PieceId, Verdict }
 import ./rules/grading { standing_of }
-import ./rules/questions { Question }
+import ./rules/questions { Focus, Question }
 
 // The next pair appears under the same buttons, so a double click mustn't answer that too.
 const pause_after_answer = 350ms
 
 // A pair that she has asked for, which comes before all that the page would ask.
 var requested: Question? = none
+var focus: Focus? = none
 var postponed = List<Question>()
 var answered_number = 0
 
-live agenda = questions.agenda(desk.survey, none)
+live agenda = questions.agenda(desk.survey, @focus)
 
 pub live question: Question? = {
   if @requested is some(wanted)
@@ -70,4 +71,11 @@ pub fn cancel_request() { @requested = none }
 
 pub fn look_again(made: Comparison) {
   request(Question { left: made.left, right: made.right, purpose: :second_look })
+}
+
+// Puts a piece on the bench ahead of its turn.
+pub fn take_up(wanted: Focus) {
+  (@focus, @requested) = (wanted, none)
+  @postponed.retain(other => other.left != wanted.piece)
+  Window.focus("bench")
 }

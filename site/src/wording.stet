@@ -1,6 +1,6 @@
 // The phrases that several parts of the page share.
-import ./rules/comparison { Comparison, Occasion }
-import ./rules/grading { Standing }
+import ./rules/comparison { Comparison, Occasion, PieceId }
+import ./rules/grading { Finding, Standing }
 import ./rules/tray { Tray }
 
 // Lists words as "A", "A or B", or "A, B or C".
@@ -38,4 +38,16 @@ pub table occasion(shown: Occasion) -> Str {
   :first_look  => "First look"
   :repeat      => "Repeat"
   :second_look => "Second look"
+}
+
+// Says what a finding means for a piece's grade, as in "Cloudier than BA-31, so it's Opaque".
+pub fn finding(tray: Tray, found: Finding) -> Text {
+  reference = tray.pieces[tray.references[found.slot] else panic("a finding has a reference")].label
+  if found.is_beyond {
+    or_more = if found.slot + 1 < tray.references.size { " or cloudier" } else { "" }
+    "Cloudier than {reference}, so it's {tray.grades[found.slot + 1]}{or_more}"
+  } else {
+    or_more = if found.slot > 0 { " or clearer" } else { "" }
+    "At least as clear as {reference}, so it's {tray.grades[found.slot]}{or_more}"
+  }
 }

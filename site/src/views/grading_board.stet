@@ -1,5 +1,6 @@
 // The board: a column for each grade, the references between them, and the ungraded pieces below.
 import /site/src/desk
+import /site/src/dialogs
 import /site/src/rules/board { Card }
 import /site/src/sitting
 import /site/src/wording
@@ -51,15 +52,17 @@ view Reference(slot: Int, card: Card?) {
 }
 
 view Tile(card: Card) {
-  <div
-    class="tile"
+  <button
+    class="plain tile"
     class.in-conflict={card.standing == :in_conflict}
     class.on-bench={sitting.is_on_bench(card.id)}
+    aria-label="{card.piece.label}, {wording.standing(desk.tray, card.standing)}"
+    on.click={dialogs.open(:piece(card.id))}
   >
     <Stone card={card} cloudiness={cloudiness_on_board(card, desk.tray.grades.size)}/>
     <span class="label">{card.piece.label}</span>
     if card.standing is not :graded(_) {
       <small>{wording.standing(desk.tray, card.standing)}</small>
     }
-  </div>
+  </button>
 }

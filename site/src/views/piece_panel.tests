@@ -1,0 +1,48 @@
+import test_tabs { css }
+import /site/src/helpers { answer, column, evidence_in, open_with, prompt }
+
+with test_tabs
+
+test "a piece's card shows the comparisons that its grade rests on" {
+  tab = open_with("6>2 5=6 5<3 5<4")
+  tab.click("P5, Cloudy")
+  expect tab.texts(css(".finding h3")) == [
+    "Cloudier than P2, so it's Cloudy or cloudier",
+    "At least as clear as P3, so it's Cloudy or clearer",
+  ]
+  expect evidence_in(tab, "dialog")
+    == ["P2 is clearer than P6", "P6 looks the same as P5", "P5 is clearer than P3"]
+  expect not tab.is_visible("Grade it now")
+}
+
+test "withdrawing one of those comparisons takes the grade away" {
+  tab = open_with("6>2 5=6 5<3")
+  tab.click("P5, Cloudy")
+  tab.click("Withdraw #1")
+  expect tab.texts(css(".standing")) == ["Clear to Cloudy"] and column(tab, 2).is_empty()
+}
+
+test "a piece can be graded ahead of its turn" {
+  tab = open_with("1<2 2<3 3<4")
+  tab.click("P8, Not placed")
+  tab.click("Grade it now")
+  expect prompt(tab) == "Hold P8 beside P3" and tab.is_focused(css("#bench"))
+  expect tab.count(css("dialog")) == 0
+}
+
+test "comparing two graded pieces can turn up a contradiction" {
+  tab = open_with("1<2 5<1 6>2 6<3")
+  tab.click("P5, Clear")
+  tab.type("Compare it with another piece", "p6")
+  tab.press("enter")
+  expect prompt(tab) == "Hold P5 beside P6"
+  answer(tab, "P6 is clearer")
+
+  tab.click("P6, In conflict")
+  expect evidence_in(tab, "dialog") == [
+    "P5 is clearer than P1",
+    "P1 is clearer than P2",
+    "P2 is clearer than P6",
+    "P6 is clearer than P5",
+  ]
+}

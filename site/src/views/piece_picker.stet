@@ -1,0 +1,47 @@
+// A field for finding a piece by its label or its note.
+import unicode
+import widgets/combobox
+import /site/src/desk
+import /site/src/rules/board { card_of }
+import /site/src/rules/comparison { PieceId }
+import /site/src/wording
+import ./stone { Stone, cloudiness_on_board }
+
+pub view PiecePicker(label: Str, choices: [PieceId], on.pick: PieceId) {
+  var search = ""
+  live matches = choices.filter(id => is_match(id, @search))
+
+  <label>
+    {label}
+    <combobox.Combobox
+      placeholder="Type a label, or pick from the list"
+      text={@search}
+      options={@matches}
+      mode={:auto_highlight}
+      no_options="No piece matches."
+      on.input={@search = value}
+      on.pick={
+        @search = ""
+        on.pick(value)
+      }
+    >
+      view row(id) { <Choice id={id}/> }
+    </combobox.Combobox>
+  </label>
+}
+
+view Choice(id: PieceId) {
+  card = card_of(desk.survey, id) else return
+
+  <span class="choice">
+    <Stone card={card} cloudiness={cloudiness_on_board(card, desk.tray.grades.size)}/>
+    <b>{card.piece.label}</b>
+    " "
+    <small>{wording.standing(desk.tray, card.standing)}</small>
+  </span>
+}
+
+fn is_match(id: PieceId, search: Str) -> Bool {
+  piece = desk.tray.pieces.get(id) else return false
+  unicode.lower("{piece.label} {piece.note}").contains(unicode.lower(unicode.trim(search)))
+}
