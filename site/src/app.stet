@@ -1,9 +1,11 @@
 // Amber Clarity Ladder: a board that grades amber from side-by-side comparisons.
+import widgets/toasts
 import ./dialogs
 import ./views/another_look { AnotherLook }
 import ./views/bench { Bench }
 import ./views/grading_board { GradingBoard }
 import ./views/masthead { Masthead }
+import ./views/objection_panel { ObjectionPanel }
 import ./views/piece_panel { PiecePanel }
 import ./views/stone { StonePaints }
 
@@ -16,6 +18,7 @@ view Page() {
       <div class="work"><GradingBoard/></div>
     </main>
     <OpenDialog/>
+    <toasts.ToastList/>
   </div>
 }
 
@@ -24,5 +27,6 @@ view OpenDialog() {
 
   match shown {
     :piece(id) => <PiecePanel key={id} id={id}/>
+    :objection(id, grade) => <ObjectionPanel id={id} grade={grade}/>
   }
 }

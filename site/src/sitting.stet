@@ -43,6 +43,16 @@ pub fn is_possible(grade: Int) -> Bool? {
   clearest <= grade <= cloudiest
 }
 
+// The grade that the piece on the bench was dragged to, for as long as it might be right.
+pub live hunch = name_of_hunch()
+
+fn name_of_hunch() -> Text? {
+  wanted = try @focus
+  grade = try wanted.hunch
+  if @question?.left != wanted.piece or is_possible(grade) != true { return none }
+  desk.tray.grades.get(grade)
+}
+
 pub fn is_on_bench(id: PieceId) -> Bool { @question?.left == id or @question?.right == id }
 
 pub action answer(verdict: Verdict) {

@@ -80,6 +80,7 @@ view Idle() {
 
 fn reason(question: Question, left: Card) -> Text {
   match question.purpose {
+    :place if sitting.hunch is some(name) => "You expect it to be {name}. This will test that."
     :place => match left.standing {
       :open(clearest, cloudiest) if cloudiest - clearest < desk.tray.references.size => {
         "It could still be {wording.listed(desk.tray.grades[clearest..cloudiest + 1], "or")}."

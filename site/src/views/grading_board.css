@@ -61,7 +61,14 @@ h2 { font-size: 1.15rem; overflow-wrap: anywhere }
 }
 .ungraded .tiles { grid-template-columns: repeat(auto-fill, minmax(5.8rem, 1fr)); min-height: 4rem }
 
-.tile { display: grid; justify-items: center; width: 100%; padding: 0.35rem 0.1rem; border-radius: 8px; text-align: center }
+/* The sortable list's rows lose their boxes, and their handles go in a corner. */
+.tiles :global(.sortable-row) { display: block; margin: 0; padding: 0; border: 0 }
+.tiles :global(.sortable-row:not(.lifted)) { position: relative; background: none }
+.tiles :global(.sortable-handle) { position: absolute; z-index: 1; top: 0; left: 0; width: 1.5rem; height: 1.5rem; min-height: 0; padding: 0; opacity: 0 }
+.tiles :global(.sortable-row:is(:hover, :focus-within) .sortable-handle) { opacity: 1 }
+
+.tile:hover { background: #f7b3331c }
+.tile { display: grid; gap: 0.1rem; align-content: start; height: 100%; justify-items: center; width: 100%; padding: 0.35rem 0.1rem; border-radius: 8px; text-align: center }
 .tile :global(.stone) { width: 3.7rem; filter: drop-shadow(0 2px 2px #4a240040) }
 .label { font-size: 0.8rem; font-weight: 600; overflow-wrap: anywhere }
 .tile small { font-size: 0.72rem; line-height: 1.2; color: var(--muted-foreground) }
@@ -73,5 +80,5 @@ h2 { font-size: 1.15rem; overflow-wrap: anywhere }
   background: repeating-linear-gradient(135deg, transparent 0 7px, var(--rule) 7px 8px), var(--paper);
   color: var(--muted-foreground);
 }
-.ruled-out .tile { opacity: 0.6 }
+.ruled-out :global(.sortable-row:not(.lifted) .stone) { opacity: 0.55 }
 .in-conflict small { color: var(--alarm); font-weight: 600 }

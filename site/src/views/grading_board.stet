@@ -1,40 +1,89 @@
 // The board: a column for each grade, the references between them, and the ungraded pieces below.
+import extra/sortable
+import widgets/toasts
 import /site/src/desk
 import /site/src/dialogs
 import /site/src/rules/board { Card }
+import /site/src/rules/comparison { PieceId }
+import /site/src/rules/dropping { judge_drop }
+import /site/src/rules/questions { Focus }
 import /site/src/sitting
 import /site/src/wording
 import ./stone { Stone, cloudiness_on_board }
 
+// A lane's index is its grade, and the ungraded pieces come last.
+live lanes = desk.board.columns + [desk.board.ungraded]
+
 pub view GradingBoard() {
+  live dragging = sortable.board(
+    @lanes,
+    card => card.id,
+    card => card.piece.label,
+    flow: :across,
+    on.move: drop(value),
+  )
+
   <div class="ladder">
     for grade, name in desk.tray.grades key grade {
-      <GradeColumn grade={grade} name={name}/>
+      <GradeColumn dragging={@dragging} grade={grade} name={name}/>
       if desk.board.references.get(grade) is some(card) { <Reference slot={grade} card={card}/> }
     }
   </div>
   <section class="ungraded">
     <h2>"To grade " <span class="count">{desk.board.ungraded.size}</span></h2>
-    <ul class="tiles">
-      for card in desk.board.ungraded { <li><Tile card={card}/></li> }
-    </ul>
+    <Lane dragging={@dragging} index={desk.board.columns.size} label="To grade"/>
   </section>
 }
 
-view GradeColumn(grade: Int, name: Str) {
-  live cards = desk.board.columns.get(grade) else []
+fn drop(move: sortable.Move<PieceId>) {
+  (id, grade) = (move.id, move.to.list)
+  if move.from.list == grade {
+    return toasts.show("Pieces stay in the order that they were added.")
+  }
+
+  // Only a change in the evidence takes a grade away, and the piece's card has that evidence.
+  if grade == desk.board.columns.size { return dialogs.open(:piece(id)) }
+
+  match judge_drop(desk.survey, id, grade) {
+    :already_there => {}
+    :opposed(_) | :in_conflict => dialogs.open(:objection(id, grade))
+    :worth_testing => test_hunch(id, grade)
+  }
+}
+
+fn test_hunch(id: PieceId, grade: Int) {
+  if questions.placing(desk.survey, id) is none {
+    toasts.show(
+      "{desk.label(id)} can't be compared yet. It or a reference that it needs is missing."
+    )
+  } else {
+    sitting.take_up(Focus { piece: id, hunch: grade })
+  }
+}
+
+view GradeColumn(dragging: sortable.board<Card, PieceId>, grade: Int, name: Str) {
+  // The shading is for the piece that's being dragged, or else for the one on the bench.
+  live is_ruled_out = if dragging.planned is some(move) {
+    judge_drop(desk.survey, move.id, grade) is :opposed(_) | :in_conflict
+  } else {
+    sitting.is_possible(grade) == false
+  }
 
   <section
     class="grade"
-    class.ruled-out={sitting.is_possible(grade) == false}
+    class.ruled-out={@is_ruled_out}
     data-grade={grade}
     style.--milk="{100 * grade / desk.tray.references.size}%"
   >
-    <h2>{name} " " <span class="count">{@cards.size}</span></h2>
-    <ul class="tiles">
-      for card in @cards { <li><Tile card={card}/></li> }
-    </ul>
+    <h2>"{name} " <span class="count">{desk.board.columns.get(grade)?.size else 0}</span></h2>
+    <Lane dragging={dragging} index={grade} label={name}/>
   </section>
+}
+
+view Lane(dragging: sortable.board<Card, PieceId>, index: Int, label: Str) {
+  <sortable.Column board={dragging} index={index} label={label} class="tiles">
+    view row(card) { <Tile card={card}/> }
+  </sortable.Column>
 }
 
 view Reference(slot: Int, card: Card?) {

@@ -23,32 +23,33 @@ pub view PiecePanel(id: PieceId) {
         <p class="standing">{wording.standing(desk.tray, card.standing)}</p>
         <p class="muted">{card.piece.note}</p>
       </div>
-      if questions.placing(desk.survey, id) is not none {
-        <button
-          class="primary"
-          on.click={
-            dialogs.close()
-            sitting.take_up(Focus { piece: id })
-          }
-        >
-          "Grade it now"
-        </button>
-      }
+      <GradeNow id={id}/>
     </div>
-    <Grounds card={card}/>
+    <ConflictsOf id={id}/>
+    if card.standing is not (:reference(_) | :in_conflict) {
+      <Findings findings={grading.grounds(desk.survey, id)}/>
+    }
     if desk.tray.pieces.size > 1 { <CompareWith id={id}/> }
   </Panel>
 }
 
-view Grounds(card: Card) {
+pub view GradeNow(id: PieceId, hunch: Int? = none) {
+  fn take_up() {
+    dialogs.close()
+    sitting.take_up(Focus { piece: id, hunch })
+  }
+
+  if questions.placing(desk.survey, id) is not none {
+    <button class="primary" on.click={take_up()}>"Grade it now"</button>
+  }
+}
+
+pub view ConflictsOf(id: PieceId) {
   for at, circle in desk.survey.conflicts key at {
-    if circle.any(link => link.comparison.involves(card.id)) {
+    if circle.any(link => link.comparison.involves(id)) {
       <Conflict circle={circle} on.look_again={dialogs.close()}/>
     }
   }
-
-  if card.standing is :reference(_) | :in_conflict { return }
-  <Findings findings={grading.grounds(desk.survey, card.id)}/>
 }
 
 pub view Findings(findings: [Finding]) {

@@ -1,0 +1,48 @@
+// What happens when a piece is dragged to a column. A drop never gives a grade by itself.
+import ./comparison { PieceId }
+import ./grading { Finding, is_unopposed, objections, rules_out, standing_of }
+import ./survey { Survey }
+
+pub type Drop =
+  | already_there
+  // Nothing speaks against the grade, so the bench can test it.
+  | worth_testing
+  | opposed(List<Finding>)
+  // The piece's own comparisons disagree, and have to be settled first.
+  | in_conflict
+
+pub fn judge_drop(survey: Survey, id: PieceId, grade: Int) -> Drop {
+  claim (result == :in_conflict) == survey.is_in_conflict(id)
+  claim (result is :opposed(_))
+    == not (survey.is_in_conflict(id) or is_unopposed(survey, id, grade))
+  claim if result is :opposed(findings) {
+    not findings.is_empty()
+      and every found in findings { rules_out(survey, found.chain, found.slot, id, grade) }
+  }
+
+  claim (result == :already_there) == (standing_of(survey, id) == :graded(grade))
+
+  if survey.is_in_conflict(id) { return :in_conflict }
+  against = objections(survey, id, grade)
+  if not against.is_empty() { return :opposed(without_echoes(against)) }
+  if standing_of(survey, id) == :graded(grade) { :already_there } else { :worth_testing }
+}
+
+// One comparison can speak against several references, by way of the ladder. It's shown once, with
+// its shortest chain.
+fn without_echoes(findings: [Finding]) -> List<Finding> {
+  claim result.is_empty() == findings.is_empty() and every found in result { findings.has(found) }
+
+  var kept = List<Finding>()
+  for found in findings.sorted_by(found => found.chain.size) {
+    if not kept.any(other => own_comparison(other) == own_comparison(found)) { kept.push(found) }
+  }
+
+  kept
+}
+
+// The number of the comparison at the piece's own end of the chain.
+fn own_comparison(found: Finding) -> Int? {
+  link = try if found.is_beyond { found.chain.last() } else { found.chain.first() }
+  link.comparison.number
+}

@@ -1,0 +1,72 @@
+import test_tabs { BrowserTab, css, wait }
+import /site/src/helpers { answer, column, evidence_in, open_with, prompt, ungraded }
+
+with test_tabs
+
+fn tile(label: Str) -> Text { css(".tile .label", text: label) }
+fn lane(grade: Int) -> Text { css("[data-grade='{grade}'] ul") }
+
+fn drag(tab: BrowserTab, label: Str, to: Str) {
+  tab.drag(tile(label), to)
+  wait(1s)
+}
+
+test "dragging a piece against its comparisons shows them, and doesn't move it" {
+  tab = open_with("1<2 2<3 3<4 5<3 5>2")
+  drag(tab, "P5", lane(4))
+  expect tab.is_visible("Is P5 Opaque?")
+  expect evidence_in(tab, "dialog") == ["P5 is clearer than P3"]
+  expect column(tab, 2) == ["P5"] and column(tab, 4).is_empty()
+
+  tab.click("Look again at #4")
+  answer(tab, "P3 is clearer")
+  expect prompt(tab) == "Hold P5 beside P4"
+  answer(tab, "P4 is clearer")
+  expect column(tab, 4) == ["P5"]
+}
+
+test "an objection can come by way of another piece, and goes when it's withdrawn" {
+  tab = open_with("6>3 5>6")
+  drag(tab, "P5", lane(2))
+  expect evidence_in(tab, "dialog") == ["P3 is clearer than P6", "P6 is clearer than P5"]
+  tab.click("Withdraw #2")
+  tab.click("Grade it now")
+  expect tab.is_visible("You expect it to be Cloudy. This will test that.")
+}
+
+test "dragging a new piece gives it no grade, but the bench tests the hunch" {
+  tab = open_with("1<2 2<3 3<4")
+  drag(tab, "P8", lane(1))
+  expect column(tab, 1).is_empty() and ungraded(tab).has("P8")
+  expect prompt(tab) == "Hold P8 beside P2"
+  answer(tab, "P8 is clearer")
+  answer(tab, "P1 is clearer")
+  expect column(tab, 1) == ["P8"]
+}
+
+test "dragging a piece that's in conflict shows the conflict" {
+  tab = open_with("5<1 5>1")
+  drag(tab, "P5", lane(0))
+  expect evidence_in(tab, "dialog") == ["P5 is clearer than P1", "P1 is clearer than P5"]
+}
+
+test "dragging a piece off the ladder shows what holds it there" {
+  tab = open_with("5<1")
+  drag(tab, "P5", css(".ungraded ul"))
+  expect evidence_in(tab, "dialog") == ["P5 is clearer than P1"] and column(tab, 0) == ["P5"]
+}
+
+test "a drag shades the grades that are ruled out, and Escape calls it off" {
+  tab = open_with("1<2 2<3 3<4 5>2 5<4 6<1")
+  tab.point_at(tile("P5"), 5.0, 5.0)
+  tab.pointer_down()
+  tab.point_at(lane(0), 40.0, 120.0)
+  wait(1s)
+  expect tab.texts(css(".ruled-out h2")) == ["Clear 1", "Hazy 0", "Opaque 0"]
+  expect tab.count(tile("P5")) == 1
+
+  tab.press("escape")
+  tab.pointer_up()
+  wait(1s)
+  expect tab.count(css("dialog, .ruled-out")) == 0 and ungraded(tab).has("P5")
+}
