@@ -7,6 +7,7 @@ import ./views/grading_board { GradingBoard }
 import ./views/masthead { Masthead }
 import ./views/objection_panel { ObjectionPanel }
 import ./views/piece_panel { PiecePanel }
+import ./views/reference_panel { ReferencePanel }
 import ./views/stone { StonePaints }
 
 view Page() {
@@ -28,5 +29,6 @@ view OpenDialog() {
   match shown {
     :piece(id) => <PiecePanel key={id} id={id}/>
     :objection(id, grade) => <ObjectionPanel id={id} grade={grade}/>
+    :reference(slot) => <ReferencePanel key={slot} slot={slot}/>
   }
 }

@@ -6,7 +6,7 @@ import ./rules/comparison { PieceId }
 import ./rules/ladder
 import ./rules/practice { practice_tray }
 import ./rules/survey { Survey }
-import ./rules/tray { Refusal, Tray }
+import ./rules/tray { LadderChange, Refusal, Tray }
 
 const undo_steps = 200
 const fresh_practice_tray = practice_tray()
@@ -20,6 +20,7 @@ live saved_practice =
 pub live tray = @saved_practice.value
 pub live survey = Survey(@tray)
 pub live board = lay_out(@survey)
+pub live wrong_gaps = ladder.gaps(@survey).filter(gap => gap.order is :wrong(_))
 pub live can_undo = @history.can_undo()
 pub live can_redo = @history.can_redo()
 
@@ -39,6 +40,8 @@ pub fn change(make_change: fn(edit Tray) fails Refusal) fails Refusal {
 pub fn set_withdrawn(number: Int, is_withdrawn: Bool) {
   change(it => it.set_withdrawn(number, is_withdrawn))
 }
+
+pub fn change_ladder(wanted: LadderChange) { change(it => it = ladder.changed(it, wanted)) }
 
 pub fn undo() {
   @saved_practice.read_again()

@@ -30,3 +30,9 @@ pub fn ungraded(tab: BrowserTab) -> List<Text> { tab.texts(css(".ungraded .label
 pub fn evidence_in(tab: BrowserTab, selector: Str) -> List<Text> {
   tab.texts(css("{selector} .says"))
 }
+
+// Picks the first match in the piece picker that has this label.
+pub fn pick(tab: BrowserTab, field: Str, search: Str) {
+  tab.type(field, search)
+  tab.press("enter")
+}

@@ -9,6 +9,10 @@ pub fn listed(words: [Text], conjunction: Str) -> Text {
   "{words[..words.size - 1].join(", ")} {conjunction} {words[words.size - 1]}"
 }
 
+pub fn labels(tray: Tray, ids: [PieceId]) -> Text {
+  listed(ids.map(id => tray.pieces[id].label), "and")
+}
+
 // The two grades that a reference stands between.
 pub fn boundary(tray: Tray, slot: Int) -> Text { "{tray.grades[slot]} and {tray.grades[slot + 1]}" }
 

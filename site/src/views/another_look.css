@@ -1,5 +1,5 @@
 .another-look { display: grid; gap: 0.6rem }
-h2 { font-size: 1.15rem }
+h2 { margin: 0; font-size: 1.15rem }
 
 article {
   display: grid;
@@ -15,3 +15,8 @@ h3 :global(svg) { flex: none }
 
 .conflict { border-color: color-mix(in oklab, var(--alarm) 55%, var(--sheet)) }
 .conflict h3 { color: var(--alarm) }
+
+.remedies { padding-bottom: 0.4rem }
+.unsettled { columns: 9rem; margin: 0 0 0.4rem; padding: 0; list-style: none; font-size: 0.85rem; overflow-wrap: anywhere }
+.unsettled li { margin: 0; padding-block: 0.15rem }
+.unsettled button { font-weight: 600 }

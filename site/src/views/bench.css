@@ -33,10 +33,11 @@ figcaption small { min-height: 1.2em; font-size: 0.72rem; color: #6b5535 }
 
 .answers { display: grid; grid-template-columns: 1fr 1fr; gap: 0.5rem }
 .answers button { height: auto; min-height: 2.4rem; padding-inline: 0.4rem; white-space: normal; overflow-wrap: anywhere }
-.answers button:not(.primary) { border: 1px solid #ffffff30; background: #ffffff0d; color: inherit }
-.answers button:not(.primary):enabled:hover { background: #ffffff22 }
-.answers .primary { min-height: 2.9rem; background: #f7b333; border-color: transparent; color: #2a1c11; font-weight: 600 }
-.answers .primary:hover { background: #ffc95c }
+button:not(.primary) { border: 1px solid #ffffff30; background: #ffffff0d; color: inherit }
+button:not(.primary):enabled:hover { background: #ffffff22 }
+.answers .primary { min-height: 2.9rem }
+.primary { background: #f7b333; border-color: transparent; color: #2a1c11; font-weight: 600 }
+.primary:hover { background: #ffc95c }
 
 .news { padding-top: 0.6rem; border-top: 1px solid #ffffff1f; font-size: 0.85rem; text-align: center; overflow-wrap: anywhere }
 .news:empty { position: absolute; border: 0 }

@@ -1,6 +1,7 @@
 // The bench shows the two pieces to hold side by side, and takes the answer.
 import icons { Icon }
 import /site/src/desk
+import /site/src/dialogs
 import /site/src/rules/board { Card, card_of }
 import /site/src/rules/comparison { Comparison, Verdict }
 import /site/src/rules/conflicts { is_disputed }
@@ -68,6 +69,15 @@ view Idle() {
       <Icon name={icons.scale}/>
       <h2>"Some answers conflict"</h2>
       <p>"Look again at one of them, or withdraw the one that you doubt."</p>
+    } else if not desk.wrong_gaps.is_empty() {
+      <Icon name={icons.arrow_left_right}/>
+      <h2>"The ladder is out of order"</h2>
+      <p>"Each reference has to be clearer than the next."</p>
+    } else if desk.tray.references.find(none) is some(slot) {
+      <Icon name={icons.milestone}/>
+      <h2>"Choose your references"</h2>
+      <p>"A piece has yet to mark the line between {wording.boundary(desk.tray, slot)}."</p>
+      <button class="primary" on.click={dialogs.open(:reference(slot))}>"Choose it"</button>
     } else {
       <Icon name={icons.check_check}/>
       <h2>"Every piece has its place"</h2>

@@ -36,6 +36,8 @@ h2 { font-size: 1.15rem; overflow-wrap: anywhere }
   background: var(--velvet);
   color: #fbeed2;
 }
+.reference:hover { border-color: #ffc453 }
+.reference.vacant { border-style: dashed; background: var(--sheet); color: var(--primary-text); line-height: 1.1; text-align: center }
 .divider::before { content: ""; position: absolute; bottom: 100%; width: 2px; height: 0.5rem; background: inherit }
 .reference :global(.stone) { width: 3.2rem }
 .reference .label { max-width: 4.9rem; overflow: hidden; text-overflow: ellipsis; white-space: nowrap }

@@ -1,4 +1,5 @@
 // The board: a column for each grade, the references between them, and the ungraded pieces below.
+import icons { Icon }
 import extra/sortable
 import widgets/toasts
 import /site/src/desk
@@ -87,16 +88,31 @@ view Lane(dragging: sortable.board<Card, PieceId>, index: Int, label: Str) {
 }
 
 view Reference(slot: Int, card: Card?) {
+  if slot >= desk.tray.references.size { return }
+
+  boundary = wording.boundary(desk.tray, slot)
+
   <div class="divider">
-    <button
-      class="plain reference"
-      class.on-bench={card is some(chosen) and sitting.is_on_bench(chosen.id)}
-    >
-      if card is some(chosen) {
+    if card is some(chosen) {
+      <button
+        class="plain reference"
+        class.on-bench={sitting.is_on_bench(chosen.id)}
+        aria-label="{chosen.piece.label}, the reference between {boundary}"
+        on.click={dialogs.open(:reference(slot))}
+      >
         <Stone card={chosen} cloudiness={cloudiness_on_board(chosen, desk.tray.grades.size)}/>
         <span class="label">{chosen.piece.label}</span>
-      }
-    </button>
+      </button>
+    } else {
+      <button
+        class="plain reference vacant"
+        aria-label="Choose a reference between {boundary}"
+        on.click={dialogs.open(:reference(slot))}
+      >
+        <Icon name={icons.plus}/>
+        <small>"Choose a reference"</small>
+      </button>
+    }
   </div>
 }
 

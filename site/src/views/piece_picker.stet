@@ -21,7 +21,7 @@ pub view PiecePicker(label: Str, choices: [PieceId], on.pick: PieceId) {
       no_options="No piece matches."
       on.input={@search = value}
       on.pick={
-        @search = ""
+        @search = desk.label(value)
         on.pick(value)
       }
     >

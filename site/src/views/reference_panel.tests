@@ -1,0 +1,70 @@
+import test_tabs { css }
+import /site/src/helpers { answer, column, evidence_in, open_with, pick, prompt, ungraded }
+
+with test_tabs
+
+// P5 is Hazy, P6 is Cloudy and P7 is Opaque.
+const graded = "1<2 2<3 3<4 5>1 5<2 6>2 6<3 7>4"
+
+test "replacing a reference lists what needs another look, and old answers go on counting" {
+  tab = open_with(graded)
+  tab.click("P2, the reference between Hazy and Cloudy")
+  pick(tab, "Replace it with", "P8")
+  expect tab.texts(css(".forecast li")) == [
+    "Every comparison is kept.",
+    "1 piece keeps its grade.",
+    "P5 and P6 will need another look.",
+  ]
+
+  tab.click("Make P8 the reference")
+  expect tab.texts(css(".reference .label")) == ["P1", "P8", "P3", "P4"]
+  expect tab.texts(css(".unsettled li")) == ["P2 was a reference", "P5 was Hazy", "P6 was Cloudy"]
+  expect ungraded(tab) == ["P2", "P5", "P6", "P9"] and column(tab, 4) == ["P7"]
+
+  // P5 is clearer than the old reference, so it doesn't have to meet the new one.
+  expect prompt(tab) == "Hold P2 beside P8"
+  answer(tab, "P2 is clearer")
+  expect column(tab, 1) == ["P2", "P5"] and tab.texts(css(".unsettled li")) == ["P6 was Cloudy"]
+}
+
+test "the forecast names a piece whose grade will change without a question" {
+  tab = open_with("{graded} 8>1 8<5")
+  tab.click("P2, the reference between Hazy and Cloudy")
+  pick(tab, "Replace it with", "P8")
+  expect tab.is_visible("What you've said already will change the grade of P5.")
+  tab.click("Make P8 the reference")
+  expect column(tab, 2) == ["P2", "P5", "P6"]
+}
+
+test "a choice that isn't confirmed changes nothing" {
+  tab = open_with(graded)
+  tab.click("P2, the reference between Hazy and Cloudy")
+  pick(tab, "Replace it with", "P8")
+  tab.click("Close")
+  tab.click("P2, the reference between Hazy and Cloudy")
+  expect tab.count(css(".forecast")) == 0 and tab.is_disabled("Undo")
+}
+
+test "a place can be left empty, and Undo brings the grades back" {
+  tab = open_with(graded)
+  tab.click("P4, the reference between Milky and Opaque")
+  tab.click("Leave this place empty")
+  expect tab.is_visible("Choose a reference between Milky and Opaque") and column(tab, 4).is_empty()
+  tab.click("Undo")
+  expect column(tab, 4) == ["P7"] and tab.count(css(".unsettled")) == 0
+}
+
+test "references that are out of order are reported, and can be swapped" {
+  tab = open_with("1<2 1<3")
+  answer(tab, "P3 is clearer")
+  expect tab.is_visible("P2 stands before P3 on the ladder, so it should be the clearer.")
+  expect evidence_in(tab, ".conflict") == ["P3 is clearer than P2"]
+  tab.click("Swap P2 and P3")
+  expect tab.texts(css(".reference .label")) == ["P1", "P3", "P2", "P4"]
+  expect tab.count(css(".conflict")) == 0
+}
+
+test "references that look the same can't be mended by a swap" {
+  tab = open_with("2=3")
+  expect tab.texts(css(".remedies button")) == ["Replace P3"]
+}
