@@ -1,6 +1,8 @@
 // Amber Clarity Ladder: a board that grades amber from side-by-side comparisons.
 import widgets/toasts
+import ./desk
 import ./dialogs
+import ./views/add_panel { AddPanel }
 import ./views/another_look { AnotherLook }
 import ./views/bench { Bench }
 import ./views/grading_board { GradingBoard }
@@ -14,6 +16,11 @@ view Page() {
   <div class="app">
     <StonePaints/>
     <Masthead/>
+    if desk.is_unreadable {
+      <p class="alert danger" role="alert">
+        "The tray that this browser saved can't be read, so you're looking at an empty one."
+      </p>
+    }
     <main>
       <div class="side"><Bench/><AnotherLook/></div>
       <div class="work"><GradingBoard/></div>
@@ -30,5 +37,6 @@ view OpenDialog() {
     :piece(id) => <PiecePanel key={id} id={id}/>
     :objection(id, grade) => <ObjectionPanel id={id} grade={grade}/>
     :reference(slot) => <ReferencePanel key={slot} slot={slot}/>
+    :add_pieces => <AddPanel/>
   }
 }

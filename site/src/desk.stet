@@ -10,14 +10,22 @@ import ./rules/tray { LadderChange, Refusal, Tray }
 
 const undo_steps = 200
 const fresh_practice_tray = practice_tray()
+const shelf_key = "amber-shelf"
 
+pub type Shelf = practice | own
+
+// Each tab has its own choice of tray, and a new one starts with the last that was chosen.
+pub var shelf = Shelf.from_name(Storage.get(:local, shelf_key) else "") else Shelf.practice
 var history = undo.History<Tray>.new(max_steps: undo_steps)
 
-// Undo is forgotten when another tab saves, or it would erase that tab's work.
 live saved_practice =
-  storage.slot("amber-practice-tray", fresh_practice_tray, on.outside_change: @history.clear())
+  storage.slot("amber-practice-tray", fresh_practice_tray, on.outside_change: forget(:practice))
 
-pub live tray = @saved_practice.value
+live saved_own =
+  storage.slot("amber-own-tray", Tray(), area: :unsent, on.outside_change: forget(:own))
+
+pub live tray = if @shelf == :own { @saved_own.value } else { @saved_practice.value }
+pub live is_unreadable = @shelf == :own and @saved_own.is_unreadable
 pub live survey = Survey(@tray)
 pub live board = lay_out(@survey)
 pub live wrong_gaps = ladder.gaps(@survey).filter(gap => gap.order is :wrong(_))
@@ -28,7 +36,7 @@ pub fn label(id: PieceId) -> Text { @tray.pieces.get(id)?.label else "" }
 
 // Makes a change as one step that can be undone. If it's refused, the tray stays as it was.
 pub fn change(make_change: fn(edit Tray) fails Refusal) fails Refusal {
-  @saved_practice.read_again()
+  read_again()
   var next = copy @tray
   make_change(edit next)
   ladder.settle(edit next)
@@ -44,15 +52,32 @@ pub fn set_withdrawn(number: Int, is_withdrawn: Bool) {
 pub fn change_ladder(wanted: LadderChange) { change(it => it = ladder.changed(it, wanted)) }
 
 pub fn undo() {
-  @saved_practice.read_again()
+  read_again()
   var earlier = copy @tray
   if @history.undo(edit earlier) { save(earlier) }
 }
 
 pub fn redo() {
-  @saved_practice.read_again()
+  read_again()
   var later = copy @tray
   if @history.redo(edit later) { save(later) }
 }
 
-fn save(next: Tray) { @saved_practice.set(next) }
+pub fn take_down(wanted: Shelf) {
+  @shelf = wanted
+  @history.clear()
+  _ = Storage.set(:local, shelf_key, wanted.name)
+}
+
+// Undo is forgotten when another tab saves the same tray, or it would erase that tab's work.
+fn forget(changed: Shelf) {
+  if changed == @shelf { @history.clear() }
+}
+
+fn read_again() {
+  if @shelf == :own { @saved_own.read_again() } else { @saved_practice.read_again() }
+}
+
+fn save(next: Tray) {
+  if @shelf == :own { @saved_own.set(next) } else { @saved_practice.set(next) }
+}

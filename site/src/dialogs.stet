@@ -1,7 +1,11 @@
 // Which dialog is open. There's never more than one, apart from a question such as "Are you sure?".
 import ./rules/comparison { PieceId }
 
-pub type Dialog = piece(PieceId) | objection(PieceId, grade: Int) | reference(slot: Int)
+pub type Dialog =
+  | piece(PieceId)
+  | objection(PieceId, grade: Int)
+  | reference(slot: Int)
+  | add_pieces
 
 pub var current: Dialog? = none
 

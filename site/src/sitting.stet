@@ -89,3 +89,8 @@ pub fn take_up(wanted: Focus) {
   @postponed.retain(other => other.left != wanted.piece)
   Window.focus("bench")
 }
+
+// Her wishes name pieces by id, so they mustn't carry over to another tray.
+pub fn start_afresh() {
+  (@requested, @focus, @postponed, @answered_number) = (none, none, [], 0)
+}

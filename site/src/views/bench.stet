@@ -65,7 +65,14 @@ view Idle() {
   live spot_check = questions.repeat_question(desk.survey)
 
   <div class="idle">
-    if not desk.survey.conflicts.is_empty() {
+    if desk.tray.pieces.is_empty() {
+      <Icon name={icons.gem}/>
+      <h2>"Your tray is empty"</h2>
+      <p>
+        "List your pieces by their labels. Then choose a few as references, and start comparing."
+      </p>
+      <button class="primary" on.click={dialogs.open(:add_pieces)}>"Add your pieces"</button>
+    } else if not desk.survey.conflicts.is_empty() {
       <Icon name={icons.scale}/>
       <h2>"Some answers conflict"</h2>
       <p>"Look again at one of them, or withdraw the one that you doubt."</p>

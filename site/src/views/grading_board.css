@@ -49,7 +49,10 @@ h2 { font-size: 1.15rem; overflow-wrap: anywhere }
   border-radius: var(--radius);
   background: var(--sheet);
 }
-.ungraded h2 { padding-inline: 0.6rem }
+.ungraded header { display: flex; flex-wrap: wrap; align-items: baseline; gap: 0.2rem 0.9rem; padding-inline: 0.6rem }
+.ungraded header h2 { margin: 0 }
+.ungraded header p { flex: 1 1 12rem; font-size: 0.82rem; color: var(--muted-foreground) }
+.ungraded header button { align-self: center }
 
 .tiles {
   flex: 1;

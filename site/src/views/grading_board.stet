@@ -31,9 +31,27 @@ pub view GradingBoard() {
     }
   </div>
   <section class="ungraded">
-    <h2>"To grade " <span class="count">{desk.board.ungraded.size}</span></h2>
+    <header>
+      <h2>"To grade " <span class="count">{desk.board.ungraded.size}</span></h2>
+      <p>{hint()}</p>
+      if desk.shelf == :own {
+        <button class="small" on.click={dialogs.open(:add_pieces)}>
+          <Icon name={icons.plus}/>"Add pieces"
+        </button>
+      }
+    </header>
     <Lane dragging={@dragging} index={desk.board.columns.size} label="To grade"/>
   </section>
+}
+
+fn hint() -> Str {
+  if desk.tray.pieces.is_empty() {
+    "New pieces wait here."
+  } else if desk.board.ungraded.is_empty() {
+    "Nothing is waiting. Click a piece to see why it has its grade."
+  } else {
+    "Drag a piece to a column to test a hunch, or click it for its evidence."
+  }
 }
 
 fn drop(move: sortable.Move<PieceId>) {

@@ -1,5 +1,6 @@
 import icons { Icon }
-import /site/src/desk
+import /site/src/desk { Shelf }
+import /site/src/sitting
 
 pub view Masthead() {
   <header>
@@ -7,6 +8,10 @@ pub view Masthead() {
       <h1>"Amber Clarity Ladder"</h1>
       <p>"Compare two pieces at a time, and the grades follow."</p>
     </hgroup>
+    <div class="segmented" role="group" aria-label="Tray">
+      <ShelfButton shelf={:practice} label="Practice tray"/>
+      <ShelfButton shelf={:own} label="My tray"/>
+    </div>
     <div class="tools">
       <button
         class="ghost icon"
@@ -26,4 +31,14 @@ pub view Masthead() {
       </button>
     </div>
   </header>
+}
+
+view ShelfButton(shelf: Shelf, label: Str) {
+  fn choose() {
+    if desk.shelf == shelf { return }
+    desk.take_down(shelf)
+    sitting.start_afresh()
+  }
+
+  <button aria-pressed={desk.shelf == shelf} on.click={choose()}>{label}</button>
 }

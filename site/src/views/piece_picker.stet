@@ -9,7 +9,8 @@ import ./stone { Stone, cloudiness_on_board }
 
 pub view PiecePicker(label: Str, choices: [PieceId], on.pick: PieceId) {
   var search = ""
-  live matches = choices.filter(id => is_match(id, @search))
+  live matches =
+    choices.filter(id => rank(id, @search) is not none).sorted_by(id => rank(id, @search) else 0)
 
   <label>
     {label}
@@ -41,7 +42,11 @@ view Choice(id: PieceId) {
   </span>
 }
 
-fn is_match(id: PieceId, search: Str) -> Bool {
-  piece = desk.tray.pieces.get(id) else return false
-  unicode.lower("{piece.label} {piece.note}").contains(unicode.lower(unicode.trim(search)))
+// Enter takes the first match, so a whole label comes before part of one, and that before a note.
+fn rank(id: PieceId, search: Str) -> Int? {
+  piece = try desk.tray.pieces.get(id)
+  (wanted, label) = (unicode.lower(unicode.trim(search)), unicode.lower(piece.label))
+  if label == wanted { return 0 }
+  if label.contains(wanted) { return 1 }
+  if unicode.lower(piece.note).contains(wanted) { 2 } else { none }
 }

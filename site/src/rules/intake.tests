@@ -1,0 +1,17 @@
+import ./helpers { tray_with }
+
+fn read(text: Str) -> List<(Text, Text)> {
+  read_pieces(tray_with(""), text, :honey).map(piece => (piece.label, piece.note))
+}
+
+test "a note follows the first comma, or the first tab of a spreadsheet's row" {
+  expect read(" A1 \n\nA2, Bead, Nida\r\nA3,1\tDrop\tŁeba")
+    == [("A1", ""), ("A2", "Bead, Nida"), ("A3,1", "Drop Łeba")]
+}
+
+test "a list is refused if a label is missing or would be ambiguous" {
+  expect read(" \n\u{a0}") fails Problem.nothing_listed
+  expect read("A1\n\n, Bead") fails Problem.no_label(3)
+  expect read("A1\np5") fails Problem.label_taken("p5")
+  expect read("A1\na1") fails Problem.listed_twice("a1")
+}

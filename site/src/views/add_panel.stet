@@ -1,0 +1,67 @@
+// Adds pieces to the tray, one or many at a time.
+import widgets/toasts
+import /site/src/desk
+import /site/src/dialogs
+import /site/src/rules/intake { Problem }
+import /site/src/rules/piece { Tint }
+import ./panel { Panel }
+
+// These outlast the dialog, so that a stray click outside it doesn't lose a long list.
+var draft = ""
+var draft_tint = Tint.honey
+
+pub view AddPanel() {
+  var problem: Problem? = none
+
+  fn add() {
+    pieces = intake.read_pieces(desk.tray, @draft, @draft_tint) catch found {
+      @problem = found
+      return
+    }
+
+    desk.change(tray => for piece in pieces { tray.add_piece(piece) })
+    @draft = ""
+    dialogs.close()
+    toasts.show("Added {pieces.size.with_noun("piece", "pieces")}.", kind: :success)
+  }
+
+  <Panel title="Add pieces">
+    <form on.submit={add()}>
+      <label>
+        "Labels"
+        <textarea
+          autofocus
+          aria-label="Labels"
+          rows="6"
+          placeholder={"MZ-101, Beach pebble from Palanga\nMZ-102\nMZ-103"}
+          value={edit @draft}
+          on.input={@problem = none}
+        ></textarea>
+        <small>
+          "One piece to a line. A note can follow a comma, or paste two columns from a spreadsheet."
+        </small>
+      </label>
+      <TintField tint={edit @draft_tint}/>
+      if @problem is some(found) { <p class="alert danger" role="alert">{explain(found)}</p> }
+      <footer><button class="primary">"Add to the tray"</button></footer>
+    </form>
+  </Panel>
+}
+
+pub view TintField(edit tint: Tint) {
+  <label>
+    "Color of the sketch"
+    <select value={edit @tint}>
+      for choice in Tint.all { <option value={choice.name}>{choice.label}</option> }
+    </select>
+  </label>
+}
+
+fn explain(problem: Problem) -> Text {
+  match problem {
+    :nothing_listed => "Write at least one label."
+    :no_label(line) => "Line {line} has a note but no label."
+    :label_taken(label) => "{label} is in the tray already."
+    :listed_twice(label) => "{label} is listed twice."
+  }
+}

@@ -1,0 +1,58 @@
+import test_tabs { BrowserTab, css, open_tab, role }
+import /site/src/helpers { answer, column, pick, prompt, ungraded }
+
+with test_tabs
+
+fn open_own_tray() -> BrowserTab {
+  tab = open_tab("/")
+  tab.click("My tray")
+  tab
+}
+
+fn add(tab: BrowserTab, labels: Str) {
+  tab.click("Add pieces")
+  tab.type("Labels", labels)
+  tab.click("Add to the tray")
+}
+
+test "a curator sets up her own tray, which is still there after a reload" {
+  tab = open_own_tray()
+  expect prompt(tab) == "Your tray is empty"
+  add(tab, "A, Bead\nB\nC")
+  expect ungraded(tab) == ["A", "B", "C"] and prompt(tab) == "Choose your references"
+
+  tab.click("Choose it")
+  pick(tab, "Reference", "B")
+  tab.click("Make B the reference")
+  answer(tab, "A is clearer")
+  tab.reload()
+  expect tab.texts(css(".reference .label")) == ["B"] and column(tab, 0) == ["A"]
+}
+
+test "a list with a mistake adds nothing, and is kept to be mended" {
+  tab = open_own_tray()
+  add(tab, "A")
+  add(tab, "B\na")
+  expect tab.texts(css("dialog [role=alert]")) == ["a is in the tray already."]
+  tab.click("Close")
+  expect ungraded(tab) == ["A"]
+  tab.click("Add pieces")
+  expect tab.value("Labels") == "B\na"
+}
+
+test "neither Undo nor a wish carries over from one tray to the other" {
+  tab = open_own_tray()
+  add(tab, "A\nB\nC")
+  tab.click("A, Not placed")
+  pick(tab, "Compare it with another piece", "C")
+  expect prompt(tab) == "Hold A beside C"
+  tab.click("Practice tray")
+  expect prompt(tab) == "Hold BA-41 beside BA-08" and tab.is_disabled("Undo")
+}
+
+test "a saved tray that can't be read is reported" {
+  tab = open_own_tray()
+  tab.store(:unsent, "amber-own-tray", "\{")
+  tab.reload()
+  expect tab.has_text(css(".app > .alert"), "can't be read")
+}
