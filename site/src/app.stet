@@ -5,6 +5,8 @@ import ./dialogs
 import ./views/add_panel { AddPanel }
 import ./views/another_look { AnotherLook }
 import ./views/bench { Bench }
+import ./views/edit_panel { EditPanel }
+import ./views/grade_panel { GradePanel }
 import ./views/grading_board { GradingBoard }
 import ./views/masthead { Masthead }
 import ./views/objection_panel { ObjectionPanel }
@@ -37,6 +39,10 @@ view OpenDialog() {
     :piece(id) => <PiecePanel key={id} id={id}/>
     :objection(id, grade) => <ObjectionPanel id={id} grade={grade}/>
     :reference(slot) => <ReferencePanel key={slot} slot={slot}/>
+    :grade(grade) => <GradePanel key={grade} grade={grade}/>
     :add_pieces => <AddPanel/>
+    :edit_piece(id) => {
+      if desk.tray.pieces.get(id) is some(saved) { <EditPanel key={id} id={id} saved={saved}/> }
+    }
   }
 }

@@ -5,7 +5,9 @@ pub type Dialog =
   | piece(PieceId)
   | objection(PieceId, grade: Int)
   | reference(slot: Int)
+  | grade(Int)
   | add_pieces
+  | edit_piece(PieceId)
 
 pub var current: Dialog? = none
 

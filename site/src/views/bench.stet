@@ -85,6 +85,10 @@ view Idle() {
       <h2>"Choose your references"</h2>
       <p>"A piece has yet to mark the line between {wording.boundary(desk.tray, slot)}."</p>
       <button class="primary" on.click={dialogs.open(:reference(slot))}>"Choose it"</button>
+    } else if not desk.board.ungraded.is_empty() {
+      <Icon name={icons.hourglass}/>
+      <h2>"Nothing more can be asked"</h2>
+      <p>"The pieces that are left are away, or need a reference that is."</p>
     } else {
       <Icon name={icons.check_check}/>
       <h2>"Every piece has its place"</h2>

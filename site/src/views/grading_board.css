@@ -17,6 +17,8 @@
 
 h2 { font-size: 1.15rem; overflow-wrap: anywhere }
 .grade h2 { text-align: center; padding: 0.7rem 0.4rem 0.2rem }
+.grade h2 button { display: inline; width: auto; font: inherit; text-align: inherit }
+.grade h2 button:hover { background: none; text-decoration: underline dotted }
 
 /* A reference stands on the line between its two grades. */
 .divider { position: relative; flex: none; width: 2px; background: var(--brass) }

@@ -94,7 +94,13 @@ view GradeColumn(dragging: sortable.board<Card, PieceId>, grade: Int, name: Str)
     data-grade={grade}
     style.--milk="{100 * grade / desk.tray.references.size}%"
   >
-    <h2>"{name} " <span class="count">{desk.board.columns.get(grade)?.size else 0}</span></h2>
+    <h2>
+      <button class="plain" title="Rename, split or merge" on.click={dialogs.open(:grade(grade))}>
+        {name}
+      </button>
+      " "
+      <span class="count">{desk.board.columns.get(grade)?.size else 0}</span>
+    </h2>
     <Lane dragging={dragging} index={grade} label={name}/>
   </section>
 }
@@ -144,6 +150,7 @@ view Tile(card: Card) {
   >
     <Stone card={card} cloudiness={cloudiness_on_board(card, desk.tray.grades.size)}/>
     <span class="label">{card.piece.label}</span>
+    if card.piece.is_away { <small>"Away"</small> }
     if card.standing is not :graded(_) {
       <small>{wording.standing(desk.tray, card.standing)}</small>
     }

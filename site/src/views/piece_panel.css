@@ -1,6 +1,6 @@
-.summary { display: flex; flex-wrap: wrap; align-items: center; gap: 0.9rem }
+.summary { display: flex; flex-wrap: wrap; align-items: center; gap: 0.5rem }
 .summary > :global(.stone) { width: 5.5rem; filter: drop-shadow(0 3px 4px #4a240040) }
-.summary > div { flex: 1 1 8rem; overflow-wrap: anywhere }
+.summary > div { flex: 1 1 8rem; margin-inline-start: 0.4rem; overflow-wrap: anywhere }
 .standing { font: 600 1.25rem var(--font-heading); color: var(--primary-text) }
 
 .finding h3 { margin: 0 0 0.35rem; font: 600 0.9rem var(--font-sans); overflow-wrap: anywhere }

@@ -22,7 +22,9 @@ pub view PiecePanel(id: PieceId) {
       <div>
         <p class="standing">{wording.standing(desk.tray, card.standing)}</p>
         <p class="muted">{card.piece.note}</p>
+        if card.piece.is_away { <span class="badge">"Away"</span> }
       </div>
+      <button on.click={dialogs.open(:edit_piece(id))}>"Edit"</button>
       <GradeNow id={id}/>
     </div>
     <ConflictsOf id={id}/>

@@ -1,0 +1,1 @@
+footer { flex-wrap: nowrap; align-items: center; justify-content: space-between }

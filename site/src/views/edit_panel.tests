@@ -1,0 +1,47 @@
+import test_tabs { css }
+import /site/src/helpers { answer, column, evidence_in, open_with, prompt, ungraded }
+
+with test_tabs
+
+test "a new label keeps the piece's comparisons, but can't be blank or another's" {
+  tab = open_with("5<1")
+  tab.click("P5, Clear")
+  tab.click("Edit")
+  for (label, problem) in [
+    (" ", "A piece needs a label."),
+    ("p6", "Another piece is labeled p6."),
+  ] {
+    tab.type("Label", label)
+    tab.click("Save")
+    expect tab.texts(css("dialog [role=alert]")) == [problem]
+  }
+
+  tab.type("Label", "Drop")
+  tab.click("Save")
+  expect evidence_in(tab, "dialog") == ["Drop is clearer than P1"] and column(tab, 0) == ["Drop"]
+}
+
+test "only a piece that has never been compared can be deleted" {
+  tab = open_with("5<1")
+  tab.click("P5, Clear")
+  tab.click("Edit")
+  expect not tab.is_visible("Delete")
+  tab.click("Close")
+  tab.click("P6, Not placed")
+  tab.click("Edit")
+  tab.click("Delete")
+  expect ungraded(tab) == ["P7", "P8", "P9"]
+}
+
+test "a piece that's away stays on the board, and the bench waits for it" {
+  tab = open_with("1<2 2<3 3<4 5<1 6<1 7<1 8<1")
+  answer(tab, "They look the same")  // This is the repeat that's due.
+  tab.click("Withdraw #8")
+  expect prompt(tab) == "Hold P9 beside P3"
+  tab.click("P9, Not placed")
+  tab.click("Edit")
+  tab.click("It's away, so don't ask about it")
+  tab.click("Save")
+  tab.click("Close")
+  expect prompt(tab) == "Nothing more can be asked" and ungraded(tab) == ["P9"]
+}
