@@ -14,7 +14,7 @@
 }
 
 html, body { background: var(--paper) }
-p { margin: 0 }
+p, h1, h2, h3 { margin: 0 }
 h1, h2, h3 { font-family: var(--font-heading); letter-spacing: 0 }
 
 .paints { position: absolute; width: 0; height: 0 }

@@ -1,4 +1,5 @@
 // Amber Clarity Ladder: a board that grades amber from side-by-side comparisons.
+import widgets/tabs
 import widgets/toasts
 import ./desk
 import ./dialogs
@@ -8,6 +9,7 @@ import ./views/bench { Bench }
 import ./views/edit_panel { EditPanel }
 import ./views/grade_panel { GradePanel }
 import ./views/grading_board { GradingBoard }
+import ./views/log { Log }
 import ./views/masthead { Masthead }
 import ./views/objection_panel { ObjectionPanel }
 import ./views/piece_panel { PiecePanel }
@@ -25,11 +27,53 @@ view Page() {
     }
     <main>
       <div class="side"><Bench/><AnotherLook/></div>
-      <div class="work"><GradingBoard/></div>
+      <Workspace/>
     </main>
     <OpenDialog/>
     <toasts.ToastList/>
   </div>
+}
+
+table Sheet | title: Str {
+  board     | "Board"
+  log       | "Comparisons"
+}
+
+view Workspace() {
+  var sheet = Sheet.board
+
+  <div class="work">
+    <header>
+      <tabs.Tabs
+        id="sheets"
+        aria-label="View"
+        items={Sheet.all}
+        selected={@sheet}
+        on.select={@sheet = value}
+      >
+        view label(tab) { {tab.title} }
+      </tabs.Tabs>
+      <Progress/>
+    </header>
+    <tabs.Panel id="sheets">
+      match @sheet {
+        :board => <GradingBoard/>
+        :log => <Log/>
+      }
+    </tabs.Panel>
+  </div>
+}
+
+// The references aren't counted, since they mark the lines between grades.
+view Progress() {
+  graded = desk.board.columns.sum(column => column.size)
+  total = graded + desk.board.ungraded.size
+
+  if total == 0 { return }
+
+  <label class="progress">
+    "{graded} of {total} graded" <progress value={graded} max={total}></progress>
+  </label>
 }
 
 view OpenDialog() {

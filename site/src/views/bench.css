@@ -11,7 +11,7 @@
 
 h2 { font-size: 1.35rem; font-weight: 400; text-align: center; overflow-wrap: anywhere }
 h2 b { color: #ffc453 }
-.reason { margin-top: -0.45rem; font-size: 0.85rem; color: #dcc7a1; text-align: center }
+.reason { margin-top: -0.3rem; font-size: 0.85rem; color: #dcc7a1; text-align: center }
 
 .light-box {
   display: grid;
