@@ -1,4 +1,5 @@
 // Amber Clarity Ladder: a board that grades amber from side-by-side comparisons.
+import widgets/dialog
 import widgets/tabs
 import widgets/toasts
 import ./desk
@@ -7,6 +8,7 @@ import ./views/add_panel { AddPanel }
 import ./views/another_look { AnotherLook }
 import ./views/bench { Bench }
 import ./views/edit_panel { EditPanel }
+import ./views/files_panel { FilesPanel }
 import ./views/grade_panel { GradePanel }
 import ./views/grading_board { GradingBoard }
 import ./views/log { Log }
@@ -30,6 +32,7 @@ view Page() {
       <Workspace/>
     </main>
     <OpenDialog/>
+    <dialog.ConfirmDialog/>
     <toasts.ToastList/>
   </div>
 }
@@ -84,6 +87,7 @@ view OpenDialog() {
     :objection(id, grade) => <ObjectionPanel id={id} grade={grade}/>
     :reference(slot) => <ReferencePanel key={slot} slot={slot}/>
     :grade(grade) => <GradePanel key={grade} grade={grade}/>
+    :files => <FilesPanel/>
     :add_pieces => <AddPanel/>
     :edit_piece(id) => {
       if desk.tray.pieces.get(id) is some(saved) { <EditPanel key={id} id={id} saved={saved}/> }

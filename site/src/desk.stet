@@ -34,6 +34,10 @@ pub live can_redo = @history.can_redo()
 
 pub fn label(id: PieceId) -> Text { @tray.pieces.get(id)?.label else "" }
 
+pub fn fresh_tray() -> Tray {
+  if @shelf == :own { Tray() } else { fresh_practice_tray }
+}
+
 // Makes a change as one step that can be undone. If it's refused, the tray stays as it was.
 pub fn change(make_change: fn(edit Tray) fails Refusal) fails Refusal {
   read_again()

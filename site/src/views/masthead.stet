@@ -1,5 +1,6 @@
 import icons { Icon }
 import /site/src/desk { Shelf }
+import /site/src/dialogs
 import /site/src/sitting
 
 pub view Masthead() {
@@ -13,24 +14,21 @@ pub view Masthead() {
       <ShelfButton shelf={:own} label="My tray"/>
     </div>
     <div class="tools">
-      <button
-        class="ghost icon"
-        aria-label="Undo"
-        disabled={not desk.can_undo}
-        on.click={desk.undo()}
-      >
+      <Tool label="Undo" disabled={not desk.can_undo} on.click={desk.undo()}>
         <Icon name={icons.undo_2}/>
-      </button>
-      <button
-        class="ghost icon"
-        aria-label="Redo"
-        disabled={not desk.can_redo}
-        on.click={desk.redo()}
-      >
+      </Tool>
+      <Tool label="Redo" disabled={not desk.can_redo} on.click={desk.redo()}>
         <Icon name={icons.redo_2}/>
-      </button>
+      </Tool>
+      <Tool label="Download or start over" on.click={dialogs.open(:files)}>
+        <Icon name={icons.download}/>
+      </Tool>
     </div>
   </header>
+}
+
+view Tool(label: Str, children: view(), ...button) {
+  <button class="ghost icon" aria-label={label} title={label} ...>children()</button>
 }
 
 view ShelfButton(shelf: Shelf, label: Str) {

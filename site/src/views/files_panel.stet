@@ -1,0 +1,85 @@
+// Takes the tray's work out of the browser, brings it back, or starts over.
+import browser
+import json
+import uploads
+import widgets/dialog
+import widgets/toasts
+import /site/src/desk
+import /site/src/dialogs
+import /site/src/report
+import /site/src/rules/tray { Tray }
+import /site/src/sitting
+import ./panel { Panel }
+
+pub view FilesPanel() {
+  <Panel title="Download or start over">
+    <p class="muted">"The tray is saved as you go, but only in this browser."</p>
+    <div class="choice">
+      <p>"Each piece with its grade, and the comparisons that it rests on."</p>
+      <button on.click={Files.download(File([report.grades_csv(desk.survey)], "amber-grades.csv"))}>
+        "Download the grades"
+      </button>
+    </div>
+    if desk.shelf == :own {
+      <div class="choice">
+        <p>"The whole tray, to keep safe or to move to another computer."</p>
+        <button on.click={Files.download(File([json.encode(desk.tray)], "amber-tray.json"))}>
+          "Download a backup"
+        </button>
+      </div>
+      <div class="choice">
+        <p>"A backup takes the place of this tray."</p>
+        <uploads.FileButton
+          accept=".json"
+          multiple={false}
+          on.files={for file in value { restore(file) }}
+        >
+          "Restore a backup"
+        </uploads.FileButton>
+      </div>
+    }
+    <div class="choice">
+      <p>
+        if desk.shelf == :own {
+          "Begin again with an empty tray."
+        } else {
+          "Put the practice tray back as it was."
+        }
+      </p>
+      <button class="danger" on.click={start_over()}>"Start over"</button>
+    </div>
+  </Panel>
+}
+
+action restore(file: File) {
+  skip if running
+
+  text = (await Files.read_text(file)) else ""
+  if json.try_decode<Tray>(text) is some(backup) {
+    await replace_tray(backup, "Replace this tray with the backup?")
+  } else {
+    toasts.show("That isn't a backup from this page, so nothing has changed.", kind: :error)
+  }
+}
+
+action start_over() {
+  skip if running
+
+  await replace_tray(desk.fresh_tray(), "Start this tray over?")
+}
+
+fn replace_tray(next: Tray, question: Str) {
+  detail = "It has {desk.tray.pieces.size.with_noun("piece", "pieces")} and {desk.tray.comparisons.size.with_noun("comparison", "comparisons")}."
+  if not await dialog.confirm(
+    question,
+    detail: detail,
+    accept: "Replace it",
+    is_destructive: true,
+  ) {
+    return
+  }
+
+  desk.change(it => it = next)
+  sitting.start_afresh()
+  dialogs.close()
+}

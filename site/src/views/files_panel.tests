@@ -1,0 +1,69 @@
+import json
+import test_tabs { BrowserTab, css, open_tab }
+import /site/src/helpers { answer, column, open_with, prompt }
+import /site/src/rules/helpers as rules
+
+with test_tabs
+
+fn restore_from(tab: BrowserTab, text: Str) {
+  tab.add_file("backup.json", "application/json", text.bytes)
+  tab.type(css("input[type=file]"), "backup.json")
+}
+
+fn open_own_files() -> BrowserTab {
+  tab = open_tab("/")
+  tab.click("My tray")
+  tab.click("Download or start over")
+  tab
+}
+
+test "the spreadsheet gives a grade only to a piece that has one" {
+  tab = open_with("5>2 5<3 6>3 7<1 7>1")
+  tab.click("Download or start over")
+  tab.click("Download the grades")
+  lines = tab.downloads()[0].text().replace(`"`, "").lines().map(line => Text(line))
+  expect lines.size == 10 and lines[0] == "Label,Note,Grade,Status,Evidence"
+  expect tab.downloads()[0].body.starts_with("\u{feff}")
+  expect lines[4..9] == [
+    "P4,,,Reference between Milky and Opaque,",
+    "P5,,Cloudy,Graded,#1 P5 is cloudier than P2; #2 P5 is clearer than P3",
+    "P6,,,Milky to Opaque,",
+    "P7,,,In conflict,",
+    "P8,,,Not placed,",
+  ]
+}
+
+test "a backup is restored, and downloads again just as it was" {
+  backup = json.encode(rules.tray_with("5>2 5<3"))
+  tab = open_own_files()
+  restore_from(tab, backup)
+  tab.click("Replace it")
+  expect column(tab, 2) == ["P5"]
+  tab.click("Download or start over")
+  tab.click("Download a backup")
+  expect tab.downloads()[0].text() == backup
+}
+
+test "a file that isn't a backup changes nothing" {
+  tab = open_own_files()
+  restore_from(
+    tab,
+    each("", "[]", json.encode(rules.tray_with("")).replace("[1,2,3,4]", "[1,1,3,4]")),
+  )
+  expect tab.is_visible("That isn't a backup from this page, so nothing has changed.")
+  expect prompt(tab) == "Your tray is empty"
+}
+
+test "starting over asks first, and can be undone" {
+  tab = open_with("5<1")
+  tab.click("Download or start over")
+  tab.click("Start over")
+  expect tab.is_visible("It has 9 pieces and 1 comparison.")
+  tab.click("Cancel")
+  expect column(tab, 0) == ["P5"]
+  tab.click("Start over")
+  tab.click("Replace it")
+  expect column(tab, 0) == ["BA-03", "BA-36", "BA-17"]
+  tab.click("Undo")
+  expect column(tab, 0) == ["P5"]
+}
