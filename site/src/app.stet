@@ -2,6 +2,7 @@
 import widgets/dialog
 import widgets/tabs
 import widgets/toasts
+import ./commands
 import ./desk
 import ./dialogs
 import ./views/add_panel { AddPanel }
@@ -11,6 +12,7 @@ import ./views/edit_panel { EditPanel }
 import ./views/files_panel { FilesPanel }
 import ./views/grade_panel { GradePanel }
 import ./views/grading_board { GradingBoard }
+import ./views/help { HelpPanel, Tips }
 import ./views/log { Log }
 import ./views/masthead { Masthead }
 import ./views/objection_panel { ObjectionPanel }
@@ -19,7 +21,7 @@ import ./views/reference_panel { ReferencePanel }
 import ./views/stone { StonePaints }
 
 view Page() {
-  <div class="app">
+  <div class="app" on.keydown={commands.press(event)}>
     <StonePaints/>
     <Masthead/>
     if desk.is_unreadable {
@@ -28,7 +30,11 @@ view Page() {
       </p>
     }
     <main>
-      <div class="side"><Bench/><AnotherLook/></div>
+      <div class="side">
+        <Bench/>
+        <AnotherLook/>
+        if desk.shelf == :practice { <Tips/> }
+      </div>
       <Workspace/>
     </main>
     <OpenDialog/>
@@ -87,6 +93,7 @@ view OpenDialog() {
     :objection(id, grade) => <ObjectionPanel id={id} grade={grade}/>
     :reference(slot) => <ReferencePanel key={slot} slot={slot}/>
     :grade(grade) => <GradePanel key={grade} grade={grade}/>
+    :help => <HelpPanel/>
     :files => <FilesPanel/>
     :add_pieces => <AddPanel/>
     :edit_piece(id) => {

@@ -1,4 +1,5 @@
-import test_tabs { css, open_tab }
+import test_tabs { css, open_tab, wait }
+import ./helpers { news, prompt }
 
 with test_tabs
 
@@ -9,4 +10,40 @@ test "the practice tray opens partly graded, with its references between the col
   expect tab.texts(css("[data-grade='0'] .label")) == ["BA-03", "BA-36", "BA-17"]
   expect tab.texts(css("[data-grade='3'] .label")) == ["BA-19", "BA-33"]
   expect tab.count(css(".ungraded .label")) == 8
+}
+
+test "the keys answer, put off, undo and redo" {
+  tab = open_tab("/")
+  for (key, said) in [
+    ("1", "is clearer than"), ("2", "looks the same as"), ("3", "is cloudier than"),
+  ] {
+    tab.press(key)
+    wait(1s)
+    expect news(tab)[0] == "#34 BA-41 {said} BA-08."
+    tab.press("ctrl+z")
+  }
+
+  tab.press("l")
+  expect prompt(tab) == "Hold BA-42 beside BA-08"
+  tab.press("ctrl+shift+z")
+  expect news(tab)[0] == "#34 BA-41 is cloudier than BA-08."
+}
+
+test "a key that's held down answers once" {
+  tab = open_tab("/")
+  tab.key_down("1")
+  wait(1s)
+  tab.key_repeat("1")
+  expect news(tab) == ["#34 BA-41 is clearer than BA-08."]
+}
+
+test "a digit is no answer while a dialog is open, or in the log's search" {
+  tab = open_tab("/")
+  tab.press("?")
+  expect tab.is_visible("The left piece is clearer")
+  tab.press("1")
+  tab.click("Close")
+  tab.click("Comparisons")
+  tab.press_in(css("input[type=search]"), "1")
+  expect tab.is_disabled("Undo")
 }

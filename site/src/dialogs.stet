@@ -6,6 +6,7 @@ pub type Dialog =
   | objection(PieceId, grade: Int)
   | reference(slot: Int)
   | grade(Int)
+  | help
   | files
   | add_pieces
   | edit_piece(PieceId)

@@ -67,6 +67,7 @@ pub action answer(verdict: Verdict) {
 }
 
 pub fn postpone() {
+  if @is_requested { return cancel_request() }
   asked = copy @question else return
   @postponed.retain(other => other != asked)
   @postponed.push(asked)

@@ -47,3 +47,6 @@ button:not(.primary):enabled:hover { background: #ffffff22 }
 .idle { display: grid; justify-items: center; gap: 0.7rem; padding-block: 1.6rem; text-align: center }
 .idle > :global(svg) { width: 2.2rem; height: 2.2rem; color: #ffc453 }
 .idle p { font-size: 0.9rem; color: #dcc7a1 }
+
+kbd { flex: none; min-width: 0; padding: 0 0.3rem; border: 1px solid; background: none; box-shadow: none; color: inherit; font-size: 0.68rem; opacity: 0.65 }
+@media (pointer: coarse) { kbd { display: none } }

@@ -36,9 +36,9 @@ view Asking(question: Question) {
     <Specimen key={right.id} card={right}/>
   </div>
   <div class="answers">
-    <Answer verdict={:left_clearer} label="{left.piece.label} is clearer"/>
-    <Answer verdict={:right_clearer} label="{right.piece.label} is clearer"/>
-    <Answer verdict={:alike} label="They look the same"/>
+    <Answer verdict={:left_clearer} label="{left.piece.label} is clearer" shortcut="1"/>
+    <Answer verdict={:right_clearer} label="{right.piece.label} is clearer" shortcut="3"/>
+    <Answer verdict={:alike} label="They look the same" shortcut="2"/>
     if sitting.is_requested {
       <button on.click={sitting.cancel_request()}>"Never mind"</button>
     } else {
@@ -57,8 +57,16 @@ view Specimen(card: Card) {
   </figure>
 }
 
-view Answer(verdict: Verdict, label: Str) {
-  <button class.primary={verdict != :alike} on.click={sitting.answer(verdict)}>{label}</button>
+view Answer(verdict: Verdict, label: Str, shortcut: Str) {
+  <button
+    class.primary={verdict != :alike}
+    aria-label={label}
+    aria-keyshortcuts={shortcut}
+    on.click={sitting.answer(verdict)}
+  >
+    {label}
+    <kbd>{shortcut}</kbd>
+  </button>
 }
 
 view Idle() {

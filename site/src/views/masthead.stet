@@ -23,6 +23,9 @@ pub view Masthead() {
       <Tool label="Download or start over" on.click={dialogs.open(:files)}>
         <Icon name={icons.download}/>
       </Tool>
+      <Tool label="How it works" on.click={dialogs.open(:help)}>
+        <Icon name={icons.circle_help}/>
+      </Tool>
     </div>
   </header>
 }

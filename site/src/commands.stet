@@ -1,0 +1,32 @@
+// The keyboard's shortcuts. With a stone in one hand, she can answer with the other.
+import widgets/shortcuts { Command }
+import ./desk
+import ./dialogs
+import ./rules/comparison { Verdict }
+import ./sitting
+
+pub type Order = answer(Verdict) | postpone | undo | redo | help
+
+pub const all: List<Command<Order>> = [
+  Command { id: :answer(:left_clearer), label: "The left piece is clearer", keys: "1" },
+  Command { id: :answer(:alike), label: "They look the same", keys: "2" },
+  Command { id: :answer(:right_clearer), label: "The right piece is clearer", keys: "3" },
+  Command { id: :postpone, label: "Ask me later", keys: "l" },
+  Command { id: :undo, label: "Undo", keys: "mod+z" },
+  Command { id: :redo, label: "Redo", keys: "mod+shift+z" },
+  Command { id: :help, label: "How it works", keys: "?" },
+]
+
+var listener = shortcuts.Listener()
+
+pub fn press(key: KeyEvent) {
+  order = @listener.press(key, all) else return
+  match order {
+    // A key that's held down would go on to answer for pairs that she hasn't seen.
+    :answer(verdict) => if not key.repeat { sitting.answer(verdict) }
+    :postpone => sitting.postpone()
+    :undo => desk.undo()
+    :redo => desk.redo()
+    :help => dialogs.open(:help)
+  }
+}
