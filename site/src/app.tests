@@ -47,3 +47,11 @@ test "a digit is no answer while a dialog is open, or in the log's search" {
   tab.press_in(css("input[type=search]"), "1")
   expect tab.is_disabled("Undo")
 }
+
+test "the page fits a phone" {
+  tab = open_tab("/")
+  tab.resize(360, 740)
+  expect not tab.overflows_horizontally(css("html"))
+  tab.click("Comparisons")
+  expect not tab.overflows_horizontally(css("html"))
+}

@@ -13,28 +13,29 @@ fn pictured(label: Name, tint: Tint, cloudiness: Percent, note: Str) -> Piece {
   Piece { label, tint, note, pictured_cloudiness: cloudiness }
 }
 
+// Cloudiness goes in tens, since the eye couldn't tell a smaller step from a tie.
 const pieces = [
   pictured("BA-12", :honey, 20, "Beach pebble, Palanga"),
   pictured("BA-27", :honey, 40, "Polished nodule, Gdańsk"),
   pictured("BA-08", :honey, 60, "Dredged at Juodkrantė"),
   pictured("BA-31", :honey, 80, "Bead blank, Liepāja"),
-  pictured("BA-03", :cognac, 4, "Cabochon, Słupsk"),
+  pictured("BA-03", :cognac, 0, "Cabochon, Słupsk"),
   pictured("BA-19", :lemon, 70, "Storm find, Jantar"),
-  pictured("BA-22", :honey, 31, "Drop, Nida"),
-  pictured("BA-05", :lemon, 96, "Bone amber, Sambia"),
+  pictured("BA-22", :honey, 30, "Drop, Nida"),
+  pictured("BA-05", :lemon, 100, "Bone amber, Sambia"),
   pictured("BA-14", :cognac, 50, "Pendant fragment, Rømø"),
   pictured("BA-36", :lemon, 10, "Flake, Hiddensee"),
-  pictured("BA-10", :cherry, 29, "Weathered lump, Usedom"),
-  pictured("BA-25", :honey, 51, "Netted in the surf, Mikoszewo"),
-  pictured("BA-33", :cognac, 72, "Spindle whorl, Wolin"),
+  pictured("BA-10", :cherry, 30, "Weathered lump, Usedom"),
+  pictured("BA-25", :honey, 50, "Netted in the surf, Mikoszewo"),
+  pictured("BA-33", :cognac, 70, "Spindle whorl, Wolin"),
   pictured("BA-17", :honey, 0, "Window-polished, Klaipėda"),
-  pictured("BA-41", :cognac, 28, "Beach pebble, Skagen"),
-  pictured("BA-42", :honey, 92, "Nodule, Łeba"),
-  pictured("BA-43", :lemon, 49, "Half bead, Ventspils"),
-  pictured("BA-44", :cherry, 6, "Cabochon, Ribnitz"),
+  pictured("BA-41", :cognac, 30, "Beach pebble, Skagen"),
+  pictured("BA-42", :honey, 90, "Nodule, Łeba"),
+  pictured("BA-43", :lemon, 50, "Half bead, Ventspils"),
+  pictured("BA-44", :cherry, 10, "Cabochon, Ribnitz"),
   pictured("BA-45", :honey, 60, "Storm find, Fanø"),
-  pictured("BA-46", :cherry, 71, "Button, Sārnate"),
-  pictured("BA-47", :lemon, 32, "Drop, Stegna"),
+  pictured("BA-46", :cherry, 70, "Button, Sārnate"),
+  pictured("BA-47", :lemon, 30, "Drop, Stegna"),
   pictured("BA-48", :cognac, 100, "Foam amber, Sambia"),
 ]
 

@@ -36,6 +36,7 @@ figcaption small { min-height: 1.2em; font-size: 0.72rem; color: #6b5535 }
 button:not(.primary) { border: 1px solid #ffffff30; background: #ffffff0d; color: inherit }
 button:not(.primary):enabled:hover { background: #ffffff22 }
 .answers .primary { min-height: 2.9rem }
+.answers button:not(.primary) { font-size: 0.82rem }
 .primary { background: #f7b333; border-color: transparent; color: #2a1c11; font-weight: 600 }
 .primary:hover { background: #ffc95c }
 
@@ -49,4 +50,4 @@ button:not(.primary):enabled:hover { background: #ffffff22 }
 .idle p { font-size: 0.9rem; color: #dcc7a1 }
 
 kbd { flex: none; min-width: 0; padding: 0 0.3rem; border: 1px solid; background: none; box-shadow: none; color: inherit; font-size: 0.68rem; opacity: 0.65 }
-@media (pointer: coarse) { kbd { display: none } }
+@media (pointer: coarse), (width <= 26rem) { kbd { display: none } }

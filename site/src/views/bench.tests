@@ -29,7 +29,7 @@ test "a piece that looks like a reference takes the clearer grade" {
 
 test "the bench draws each practice piece as cloudy as it is" {
   tab = open_tab("/")
-  expect tab.attribute(css("figure:first-child .stone > g"), "opacity") == "0.28"
+  expect tab.attribute(css("figure:first-child .stone > g"), "opacity") == "0.3"
   expect tab.attribute(css("figure:last-child .stone > g"), "opacity") == "0.6"
 }
 

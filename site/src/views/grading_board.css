@@ -5,7 +5,7 @@
   --tone: color-mix(in oklab, #e99a0b, #efe3bd var(--milk));
   flex: 1 1 0;
   min-width: 0;
-  min-height: 17rem;
+  min-height: clamp(14rem, 100dvh - 27rem, 28rem);
   display: flex;
   flex-direction: column;
   border-top: 5px solid var(--tone);
@@ -71,7 +71,8 @@ h2 { font-size: 1.15rem; overflow-wrap: anywhere }
 /* The sortable list's rows lose their boxes, and their handles go in a corner. */
 .tiles :global(.sortable-row) { display: block; margin: 0; padding: 0; border: 0 }
 .tiles :global(.sortable-row:not(.lifted)) { position: relative; background: none }
-.tiles :global(.sortable-handle) { position: absolute; z-index: 1; top: 0; left: 0; width: 1.5rem; height: 1.5rem; min-height: 0; padding: 0; opacity: 0 }
+.tiles :global(.sortable-handle) { position: absolute; z-index: 1; top: 0; left: 0; width: 1.5rem; height: 1.5rem; min-height: 0; padding: 0.3rem 0.45rem; opacity: 0 }
+@media (hover: none) { .tiles :global(.sortable-handle) { opacity: 0.35 } }
 .tiles :global(.sortable-row:is(:hover, :focus-within) .sortable-handle) { opacity: 1 }
 
 .tile:hover { background: #f7b3331c }
@@ -89,3 +90,32 @@ h2 { font-size: 1.15rem; overflow-wrap: anywhere }
 }
 .ruled-out :global(.sortable-row:not(.lifted) .stone) { opacity: 0.55 }
 .in-conflict small { color: var(--alarm); font-weight: 600 }
+
+/* On a phone the ladder runs down the page, and each reference sits on the rung between two rows. */
+@media (width <= 44rem) {
+  .ladder { flex-direction: column; padding-top: 0 }
+  .grade, .grade:first-child, .grade:last-child {
+    flex: none;
+    min-height: 8rem;
+    padding-bottom: 0.9rem;
+    border: 0;
+    border-left: 5px solid var(--tone);
+    border-radius: 0;
+  }
+  .grade h2 { padding-inline: 0.8rem 9rem; text-align: start }
+  .divider { width: auto; height: 2px }
+  .divider::before { content: none }
+  .reference {
+    inset: 50% 0.5rem auto auto;
+    translate: 0 -50%;
+    z-index: 2;
+    display: flex;
+    align-items: center;
+    gap: 0.4rem;
+    width: 8.4rem;
+    height: 2.75rem;
+    padding-inline: 0.5rem;
+    border-radius: 1.4rem;
+  }
+  .reference :global(.stone) { flex: none; width: 2.3rem }
+}

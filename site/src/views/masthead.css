@@ -3,3 +3,11 @@ hgroup { margin-inline-end: auto }
 h1 { font-size: 1.6rem; line-height: 1.15 }
 hgroup p { margin: 0; font-size: 0.85rem; color: var(--muted-foreground) }
 .tools { display: flex; align-items: center; gap: 0.15rem }
+
+@media (width <= 44rem) {
+  hgroup { width: 100% }
+  .tools { margin-inline-start: auto; gap: 0 }
+  header { column-gap: 0 }
+}
+
+@media print { .tools, .segmented { display: none } }
