@@ -1,5 +1,6 @@
 import test_tabs { css, open_tab, wait }
-import ./helpers { news, prompt }
+import ./helpers { answer, news, open_on, prompt }
+import ./rules/helpers as rules
 
 with test_tabs
 
@@ -54,4 +55,17 @@ test "the page fits a phone" {
   expect not tab.overflows_horizontally(css("html"))
   tab.click("Comparisons")
   expect not tab.overflows_horizontally(css("html"))
+}
+
+test "a tray of 500 pieces is graded like a small one" {
+  set_time_limit(120s)
+  tab = open_on(rules.large_tray(500))
+  expect tab.is_visible("486 of 496 graded")
+  answer(tab, "They look the same")  // This is the repeat that's due.
+  tab.click("Undo")
+  tab.click("Ask me later")
+  answer(tab, "They look the same")
+  expect news(tab)[1] == "P491 is graded Cloudy."
+  expect tab.texts(css(".grade h2"))
+    == ["Clear 98", "Hazy 97", "Cloudy 98", "Milky 97", "Opaque 97"]
 }

@@ -53,7 +53,7 @@ pub fn set_withdrawn(number: Int, is_withdrawn: Bool) {
   change(it => it.set_withdrawn(number, is_withdrawn))
 }
 
-pub fn change_ladder(wanted: LadderChange) { change(it => it = ladder.changed(it, wanted)) }
+pub fn change_ladder(wanted: LadderChange) { change(it => ladder.apply(edit it, wanted)) }
 
 pub fn undo() {
   read_again()

@@ -1,12 +1,15 @@
 import json
 import test_tabs { BrowserTab, css, open_tab, wait }
 import ./rules/helpers { tray_with }
+import ./rules/tray { Tray }
 
 // Opens the page on the pieces P1 to P9, of which the first four are the references, after answers
 // such as "5>2 5<3".
-pub fn open_with(script: Str) -> BrowserTab {
+pub fn open_with(script: Str) -> BrowserTab { open_on(tray_with(script)) }
+
+pub fn open_on(tray: Tray) -> BrowserTab {
   tab = open_tab("/")
-  tab.store(:local, "amber-practice-tray", json.encode(tray_with(script)))
+  tab.store(:local, "amber-practice-tray", json.encode(tray))
   tab.reload()
   tab
 }

@@ -39,3 +39,24 @@ pub fn tray_with(script: Str) -> Tray {
 
   made
 }
+
+// A tray that's graded but for its last ten pieces. Piece n from 5 on belongs in grade n % 5.
+pub fn large_tray(size: Int) -> Tray {
+  var made = tray_with("1<2 2<3 3<4")
+  for id in 10..=size { made.add_piece(Piece { label: "P{id}" }) }
+  for id in 5..=size - 10 {
+    grade = id % 5
+    for reference in 1..=4 {
+      if reference == 3 or grade <= reference <= grade + 1 {
+        made.record(
+          id,
+          reference,
+          if grade < reference { :left_clearer } else { :right_clearer },
+          :first_look,
+        )
+      }
+    }
+  }
+
+  made
+}

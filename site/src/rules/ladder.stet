@@ -40,15 +40,12 @@ pub fn has_place(survey: Survey, id: PieceId) -> Bool {
 }
 
 // Changes the ladder, and lists for another look each piece that this leaves without a place.
-pub fn changed(tray: Tray, change: LadderChange) -> Tray {
-  claim if succeeds {
-    result.comparisons == tray.comparisons and identical(result.pieces, tray.pieces)
-  }
+pub fn apply(edit tray: Tray, change: LadderChange) {
+  claim tray.comparisons == old tray.comparisons and identical(tray.pieces, old tray.pieces)
 
-  var next = tray
-  next.change_ladder(change)
-  next.set_unsettled(left_unsettled(Survey(tray), Survey(next)))
-  next
+  before = Survey(tray)
+  tray.change_ladder(change)
+  tray.set_unsettled(left_unsettled(before, Survey(tray)))
 }
 
 fn left_unsettled(before: Survey, after: Survey) -> Map<PieceId, FormerPlace> {
@@ -93,7 +90,9 @@ pub fn settle(edit tray: Tray) {
 pub data Forecast { kept: Int = 0, regraded: List<PieceId> = [], ungraded: List<PieceId> = [] }
 
 pub fn forecast(before: Survey, slot: Int, reference: PieceId) -> Forecast {
-  after = Survey(changed(before.tray, :set_reference(slot, reference)))
+  var trial = copy before.tray
+  trial.change_ladder(:set_reference(slot, reference))
+  after = Survey(trial)
   var outcome = Forecast {}
   for id, _ in before.tray.pieces {
     :graded(former) = standing_of(before, id) else continue

@@ -3,6 +3,11 @@ import ./helpers { numbers, tray_with }
 // The ladder is confirmed. Piece 5 is Hazy, 6 is Cloudy, 7 is Opaque, and 8 and 9 are new.
 const graded = "1<2 2<3 3<4 5>1 5<2 6>2 6<3 7>4"
 
+fn changed(take tray: Tray, change: LadderChange) -> Tray {
+  apply(edit tray, change)
+  tray
+}
+
 test "the order of each two neighboring references is checked" {
   orders = gaps(Survey(tray_with("1<2 2>3"))).map(gap => gap.order)
   expect orders[0] == :confirmed and orders[2] == :unchecked

@@ -30,7 +30,8 @@ test "after five answers an older one is repeated, with its sides swapped" {
 }
 
 test "a new reference is compared with the old one before anything else" {
-  tray = ladder.changed(tray_with("{confirmed} 5>4"), :set_reference(0, 9))
+  var tray = tray_with("{confirmed} 5>4")
+  ladder.apply(edit tray, :set_reference(0, 9))
   expect first_question(tray) == (1, 9, :place)
 }
 
@@ -85,7 +86,7 @@ test "she gets them again after a reference is replaced" (pieces: [Cloudiness; 4
   truth = [2, 5, 8, 9] + pieces.map(cloudiness => Int(cloudiness)) + [each(3, 5, 7)]
   var tray = tray_with("")
   answer_all(edit tray, truth)
-  tray = ladder.changed(tray, :set_reference(1, 9))
+  ladder.apply(edit tray, :set_reference(1, 9))
   answer_all(edit tray, truth)
   expect_true_grades(tray, truth)
   expect tray.unsettled.is_empty()

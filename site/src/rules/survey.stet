@@ -58,7 +58,7 @@ pub fn Survey.new(tray: Tray) -> Survey {
   found = find_conflicts(links)
   trusted = links.filter(link => not is_disputed(found, link.from, link.to))
   Survey {
-    tray,
+    tray: copy tray,
     conflicts: found,
     toward_clear: explore_each(tray.references, trusted, :clear),
     toward_opaque: explore_each(tray.references, trusted, :opaque),
