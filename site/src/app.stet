@@ -2,6 +2,7 @@
 import widgets/dialog
 import widgets/tabs
 import widgets/toasts
+import widgets/tooltips
 import ./commands
 import ./desk
 import ./dialogs
@@ -40,6 +41,7 @@ view Page() {
     <OpenDialog/>
     <dialog.ConfirmDialog/>
     <toasts.ToastList/>
+    <tooltips.Tooltips/>
   </div>
 }
 

@@ -1,4 +1,4 @@
-import test_tabs { css, open_tab, wait }
+import test_tabs { css, open_tab, role, wait }
 import ./helpers { answer, news, open_on, prompt }
 import ./rules/helpers as rules
 
@@ -68,4 +68,11 @@ test "a tray of 500 pieces is graded like a small one" {
   expect news(tab)[1] == "P491 is graded Cloudy."
   expect tab.texts(css(".grade h2"))
     == ["Clear 98", "Hazy 97", "Cloudy 98", "Milky 97", "Opaque 97"]
+}
+
+test "a button that's only an icon is named by a tooltip" {
+  tab = open_tab("/")
+  tab.hover("How it works")
+  wait(1s)
+  expect tab.texts(role(:tooltip)) == ["How it works"]
 }

@@ -40,7 +40,7 @@ view EvidenceRow(link: Link, on.look_again) {
     <button
       class="ghost icon small"
       aria-label="Withdraw #{made.number}"
-      title="Withdraw"
+      data-tip="Withdraw this answer"
       on.click={desk.set_withdrawn(made.number, true)}
     >
       <Icon name={icons.eraser}/>

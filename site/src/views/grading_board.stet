@@ -95,7 +95,11 @@ view GradeColumn(dragging: sortable.board<Card, PieceId>, grade: Int, name: Str)
     style.--milk="{100 * grade / desk.tray.references.size}%"
   >
     <h2>
-      <button class="plain" title="Rename, split or merge" on.click={dialogs.open(:grade(grade))}>
+      <button
+        class="plain"
+        data-tip="Rename, split or merge"
+        on.click={dialogs.open(:grade(grade))}
+      >
         {name}
       </button>
       " "
@@ -122,6 +126,7 @@ view Reference(slot: Int, card: Card?) {
         class="plain reference"
         class.on-bench={sitting.is_on_bench(chosen.id)}
         aria-label="{chosen.piece.label}, the reference between {boundary}"
+        data-tip="The reference between {boundary}"
         on.click={dialogs.open(:reference(slot))}
       >
         <Stone card={chosen} cloudiness={cloudiness_on_board(chosen, desk.tray.grades.size)}/>

@@ -31,7 +31,7 @@ pub view Masthead() {
 }
 
 view Tool(label: Str, children: view(), ...button) {
-  <button class="ghost icon" aria-label={label} title={label} ...>children()</button>
+  <button class="ghost icon" aria-label={label} data-tip={label} ...>children()</button>
 }
 
 view ShelfButton(shelf: Shelf, label: Str) {
