@@ -1,5 +1,5 @@
-import test_tabs { css, open_tab, role, wait }
-import ./helpers { answer, news, open_on, prompt }
+import test_tabs { BrowserTab, css, open_tab, role, wait }
+import ./helpers { answer, column, news, open_on, prompt }
 import ./rules/helpers as rules
 
 with test_tabs
@@ -75,4 +75,54 @@ test "a button that's only an icon is named by a tooltip" {
   tab.hover("How it works")
   wait(1s)
   expect tab.texts(role(:tooltip)) == ["How it works"]
+}
+
+fn drawn_cloudiness(tab: BrowserTab, figure: Str) -> F64 {
+  opacity = tab.attribute(css("figure:{figure} .stone > g"), "opacity") else ""
+  opacity.to_float() else panic("a practice piece is drawn with its cloudiness")
+}
+
+test "judging the practice pictures by eye grades the whole tray" {
+  set_time_limit(120s)
+  tab = open_tab("/")
+  while prompt(tab).starts_with("Hold") {
+    (left, right) = (drawn_cloudiness(tab, "first-child"), drawn_cloudiness(tab, "last-child"))
+    tab.press(if left < right { "1" } else if left > right { "3" } else { "2" })
+    wait(400ms)
+  }
+
+  expect prompt(tab) == "Every piece has its place" and tab.is_visible("18 of 18 graded")
+  expect [0, 1, 2, 3, 4].map(grade => column(tab, grade).join(" ")) == [
+    "BA-03 BA-36 BA-17 BA-44",
+    "BA-22 BA-10 BA-41 BA-47",
+    "BA-14 BA-25 BA-43 BA-45",
+    "BA-19 BA-33 BA-46",
+    "BA-05 BA-42 BA-48",
+  ]
+
+  tab.click("Test my eye on an earlier pair")
+  answer(tab, "They look the same")
+  expect news(tab)[1].starts_with("That was a repeat")
+}
+
+test "she's told if an answer couldn't be saved" {
+  tab = open_tab("/")
+  tab.set_storage_full(true)
+  expect not tab.has_text(css("body"), "save")
+  answer(tab, "They look the same")
+  expect tab.has_text(css("body"), "save")
+}
+
+test "whatever is clicked, the board shows no piece twice and loses none" {
+  set_time_limit(240s)
+  tab = open_tab("/")
+  for _ in 0..30 {
+    tab.run_random_steps(5)
+    labels = tab.texts(css(".ladder .label, .ungraded .label"))
+    expect Set.of(labels).size == labels.size
+    if tab.count(css(".ladder")) == 1 and tab.count(css(".progress")) == 1 {
+      total = tab.attribute(css("progress"), "max") else ""
+      expect total == "{tab.count(css(".tile"))}"
+    }
+  }
 }

@@ -128,7 +128,8 @@ pub data Steadiness { repeats: Int, agreed: Int }
 
 // A repeat that disagreed still counts after its conflict has been settled.
 pub fn steadiness(log: [Comparison]) -> Steadiness {
-  repeats = log.filter(made => made.occasion == :repeat)
-  agreed = repeats.count(again => original_of(log, again)?.agrees_with(again) == true)
-  Steadiness { repeats: repeats.size, agreed }
+  agreements = log
+    .filter(made => made.occasion == :repeat)
+    .filter_map(again => original_of(log, again)?.agrees_with(again))
+  Steadiness { repeats: agreements.size, agreed: agreements.count(agrees => agrees) }
 }

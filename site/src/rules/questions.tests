@@ -51,6 +51,10 @@ test "steadiness counts the repeats that agreed" {
   tray.record(3, 2, :right_clearer, :second_look)
   tray.record(4, 3, :right_clearer, :repeat)
   expect steadiness(tray.comparisons) == Steadiness { repeats: 3, agreed: 2 }
+
+  // Undo can take away the original while its repeat waits on the bench.
+  tray.record(5, 6, :alike, :repeat)
+  expect steadiness(tray.comparisons) == Steadiness { repeats: 3, agreed: 2 }
 }
 
 type Cloudiness = Int where 0 <= it <= 10

@@ -72,9 +72,7 @@ fn drop(move: sortable.Move<PieceId>) {
 
 fn test_hunch(id: PieceId, grade: Int) {
   if questions.placing(desk.survey, id) is none {
-    toasts.show(
-      "{desk.label(id)} can't be compared yet. It or a reference that it needs is missing."
-    )
+    toasts.show("{desk.label(id)} is away, or needs a reference that's away or not yet chosen.")
   } else {
     sitting.take_up(Focus { piece: id, hunch: grade })
   }

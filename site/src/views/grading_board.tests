@@ -70,3 +70,17 @@ test "a drag shades the grades that are ruled out, and Escape calls it off" {
   wait(1s)
   expect tab.count(css("dialog, .ruled-out")) == 0 and ungraded(tab).has("P5")
 }
+
+test "a piece can be moved by the keyboard too" {
+  tab = open_with("5<1")
+  tab.press_in("Move P5", "space")
+  tab.press("down")  // Left and Right stay within a lane, and Down goes on to the next.
+  tab.press("space")
+  expect tab.is_visible("Is P5 Hazy?")
+}
+
+test "a real piece is drawn by its grade on the board, but not on the bench" {
+  tab = open_with("5>3 5<4")
+  expect tab.attribute(css("[data-grade='3'] .stone > g"), "opacity") == "0.75"
+  expect tab.count(css(".bench .stone")) == 2 and tab.count(css(".bench .stone > g")) == 0
+}

@@ -34,7 +34,7 @@ pub view Stone(card: Card, cloudiness: F64?, is_on_ruling: Bool = false) {
   live shape = outline(card.id)
   live tint = card.piece.tint
 
-  <svg class="stone" viewBox="0 0 100 84" aria-hidden="true" data-cloudiness={cloudiness}>
+  <svg class="stone" viewBox="0 0 100 84" aria-hidden="true">
     if cloudiness is some(amount) {
       if is_on_ruling {
         <rect width="100" height="84" fill="url(#ruling)" opacity="0.75"/>
