@@ -1,4 +1,4 @@
-.ladder { display: flex; padding-top: 5.4rem }
+.ladder { display: flex; padding-top: 5.6rem }
 
 /* --milk is how far along the ladder a column is, so the columns cloud over as the amber does. */
 .grade {
@@ -28,8 +28,9 @@ h2 { font-size: 1.15rem; overflow-wrap: anywhere }
   left: 50%;
   translate: -50%;
   width: 5.6rem;
-  height: 4.7rem;
+  min-height: 4.7rem;
   display: grid;
+  gap: 0.15rem;
   place-content: center;
   justify-items: center;
   padding: 0.2rem;
@@ -42,7 +43,7 @@ h2 { font-size: 1.15rem; overflow-wrap: anywhere }
 .reference.vacant { border-style: dashed; background: var(--sheet); color: var(--primary-text); line-height: 1.1; text-align: center }
 .divider::before { content: ""; position: absolute; bottom: 100%; width: 2px; height: 0.5rem; background: inherit }
 .reference :global(.stone) { width: 3.2rem }
-.reference .label { max-width: 4.9rem; overflow: hidden; text-overflow: ellipsis; white-space: nowrap }
+.reference .label { display: -webkit-box; -webkit-box-orient: vertical; -webkit-line-clamp: 2; overflow: hidden; word-break: break-all; text-align: center }
 
 .ungraded {
   margin-top: 1rem;
@@ -71,14 +72,14 @@ h2 { font-size: 1.15rem; overflow-wrap: anywhere }
 /* The sortable list's rows lose their boxes, and their handles go in a corner. */
 .tiles :global(.sortable-row) { display: block; margin: 0; padding: 0; border: 0 }
 .tiles :global(.sortable-row:not(.lifted)) { position: relative; background: none }
-.tiles :global(.sortable-handle) { position: absolute; z-index: 1; top: 0; left: 0; width: 1.5rem; height: 1.5rem; min-height: 0; padding: 0.3rem 0.45rem; opacity: 0 }
+.tiles :global(.sortable-handle) { position: absolute; z-index: 1; top: 0; left: 0; width: 1.5rem; height: 1.5rem; min-height: 0; padding: 3px 6px; opacity: 0 }
 @media (hover: none) { .tiles :global(.sortable-handle) { opacity: 0.35 } }
 .tiles :global(.sortable-row:is(:hover, :focus-within) .sortable-handle) { opacity: 1 }
 
 .tile:hover { background: #f7b3331c }
 .tile { display: grid; gap: 0.1rem; align-content: start; height: 100%; justify-items: center; width: 100%; padding: 0.35rem 0.1rem; border-radius: 8px; text-align: center }
 .tile :global(.stone) { width: 3.7rem; filter: drop-shadow(0 2px 2px #4a240040) }
-.label { font-size: 0.8rem; font-weight: 600; overflow-wrap: anywhere }
+.label { font-size: 0.8rem; font-weight: 600; line-height: 1.2; overflow-wrap: anywhere }
 .tile small { font-size: 0.72rem; line-height: 1.2; color: var(--muted-foreground) }
 
 .tile.on-bench { background: #f7b33330; box-shadow: inset 0 0 0 2px #e99a0b }
@@ -113,7 +114,7 @@ h2 { font-size: 1.15rem; overflow-wrap: anywhere }
     align-items: center;
     gap: 0.4rem;
     width: 8.4rem;
-    height: 2.75rem;
+    min-height: 2.75rem;
     padding-inline: 0.5rem;
     border-radius: 1.4rem;
   }

@@ -124,7 +124,7 @@ view Reference(slot: Int, card: Card?) {
         class="plain reference"
         class.on-bench={sitting.is_on_bench(chosen.id)}
         aria-label="{chosen.piece.label}, the reference between {boundary}"
-        data-tip="The reference between {boundary}"
+        data-tip="{chosen.piece.label}, the reference between {boundary}"
         on.click={dialogs.open(:reference(slot))}
       >
         <Stone card={chosen} cloudiness={cloudiness_on_board(chosen, desk.tray.grades.size)}/>

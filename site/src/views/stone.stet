@@ -48,9 +48,16 @@ pub view Stone(card: Card, cloudiness: F64?, is_on_ruling: Bool = false) {
         <path d={@shape} fill="url(#milk)"/>
       </g>
     } else {
-      <path d={@shape} fill={@tint.clear_color} opacity="0.8"/>
+      <path d={@shape} fill={@tint.clear_color} opacity="0.45"/>
     }
-    <path d={@shape} fill="none" stroke={@tint.rim_color} stroke-opacity="0.7" stroke-width="1.2"/>
+    <path
+      d={@shape}
+      fill="none"
+      stroke={@tint.rim_color}
+      stroke-opacity="0.7"
+      stroke-width="1.2"
+      stroke-dasharray={if cloudiness is none { "3 2.5" } else { "none" }}
+    />
     <ellipse cx="39" cy="27" rx="14" ry="6" transform="rotate(-24 39 27)" fill="url(#shine)"/>
   </svg>
 }
