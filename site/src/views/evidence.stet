@@ -1,5 +1,6 @@
 // Shows a chain of comparisons, each of which can be looked at again or withdrawn.
 import icons { Icon }
+import widgets/toasts
 import /site/src/desk
 import /site/src/rules/board { card_of }
 import /site/src/rules/chains { Link }
@@ -41,11 +42,17 @@ view EvidenceRow(link: Link, on.look_again) {
       class="ghost icon small"
       aria-label="Withdraw #{made.number}"
       data-tip="Withdraw this answer"
-      on.click={desk.set_withdrawn(made.number, true)}
+      on.click={withdraw(made.number)}
     >
       <Icon name={icons.eraser}/>
     </button>
   </li>
+}
+
+// The row vanishes, so a toast says where the comparison has gone.
+fn withdraw(number: Int) {
+  desk.set_withdrawn(number, true)
+  toasts.show("#{number} is withdrawn. You can restore it under Comparisons.")
 }
 
 view Chip(id: PieceId) {

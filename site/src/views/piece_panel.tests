@@ -20,6 +20,7 @@ test "withdrawing one of those comparisons takes the grade away" {
   tab.click("P5, Cloudy")
   tab.click("Withdraw #1")
   expect tab.texts(css(".standing")) == ["Clear to Cloudy"] and column(tab, 2).is_empty()
+  expect tab.is_visible("#1 is withdrawn. You can restore it under Comparisons.")
 }
 
 test "a piece can be graded ahead of its turn" {
