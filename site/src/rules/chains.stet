@@ -101,8 +101,6 @@ pub fn explore(links: [Link], start: PieceId, toward: Toward) -> Reach {
   var reach = Reach()
   reach[start] = []
   loop {
-    invariant reach.has(start) and are_real(reach, links, start, toward)
-
     var has_grown = false
     for at, link in links {
       invariant reach.has(start) and are_real(reach, links, start, toward)

@@ -74,6 +74,8 @@ proof fn closes_no_circle(reach: chains.Reach, earlier: [Link], link: Link, chai
 
   // Starting just after the new link turns the circle into one that the search would have seen.
   turned = chain[at + 1..] + chain[..at + 1]
+
+  // It uses the same links in the same order, so it is still a chain, and still strict.
   prove is_chain(turned, earlier + [link], link.to, link.to)
   prove is_strict(turned)
   chains.nothing_is_missed(reach, turned, earlier + [link], link.to, :opaque, link.to)
