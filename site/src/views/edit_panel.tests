@@ -17,7 +17,9 @@ test "a new label keeps the piece's comparisons, but can't be blank or another's
   }
 
   tab.type("Label", "Drop")
+  tab.type("Note", "From Nida")
   tab.click("Save")
+  expect tab.is_visible("From Nida")
   expect evidence_in(tab, "dialog") == ["Drop is clearer than P1"] and column(tab, 0) == ["Drop"]
 }
 

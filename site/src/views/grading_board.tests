@@ -84,3 +84,12 @@ test "a real piece is drawn by its grade on the board, but not on the bench" {
   expect tab.attribute(css("[data-grade='3'] .stone > g"), "opacity") == "0.75"
   expect tab.count(css(".bench .stone")) == 2 and tab.count(css(".bench .stone > g")) == 0
 }
+
+test "a move within a column says why nothing changed" {
+  tab = open_with("5<1 6<1")
+  tab.press_in("Move P5", "space")
+  tab.press("right")
+  tab.press("space")
+  expect tab.is_visible("Pieces stay in the order that they were added.")
+  expect column(tab, 0) == ["P5", "P6"]
+}

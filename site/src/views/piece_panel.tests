@@ -47,3 +47,11 @@ test "comparing two graded pieces can turn up a contradiction" {
     "P6 is clearer than P5",
   ]
 }
+
+test "a piece that was put off can be taken up again" {
+  tab = open_with("1<2 2<3 3<4")
+  tab.click("Ask me later")
+  tab.click("P5, Not placed")
+  tab.click("Grade it now")
+  expect prompt(tab) == "Hold P5 beside P3"
+}

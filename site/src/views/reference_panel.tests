@@ -1,5 +1,6 @@
 import test_tabs { css }
-import /site/src/helpers { answer, column, evidence_in, open_with, pick, prompt, ungraded }
+import /site/src/helpers { answer, column, evidence_in, open_on, open_with, pick, prompt, ungraded }
+import /site/src/rules/helpers as rules
 
 with test_tabs
 
@@ -67,4 +68,11 @@ test "references that are out of order are reported, and can be swapped" {
 test "references that look the same can't be mended by a swap" {
   tab = open_with("2=3")
   expect tab.texts(css(".remedies button")) == ["Replace P3"]
+}
+
+test "the bench doesn't call a tray finished while its ladder is out of order" {
+  var tray = rules.tray_with("1<2 2<3 3=4 5<1 6<1 7<1 8<1 9<1")
+  tray.record(2, 1, :right_clearer, :repeat)
+  tab = open_on(tray)
+  expect prompt(tab) == "The ladder is out of order"
 }
