@@ -15,7 +15,7 @@ The page opens on a practice tray, whose pictures you can judge on the screen. F
 to **My tray**, list your pieces, and choose a reference for each line between two grades.
 
 - **Answer the bench.** It names two pieces to hold side by side. Click the clearer, or press 1, 2 or
-  3. With five grades, a piece takes at most three answers. Now and then a question is a repeat.
+  3. With five grades, a piece usually takes two or three. Now and then a question is a repeat.
 - **Click a piece** to see the comparisons behind its grade, or to compare it with any other.
 - **Drag a piece to a column.** If an earlier judgment is against that, you're shown it. Otherwise the
   bench tests your hunch.

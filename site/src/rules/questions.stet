@@ -84,7 +84,12 @@ pub fn placing(survey: Survey, id: PieceId, hunch: Int? = none) -> Question? {
     if are_at_hand(survey.tray, id, reference) { useful.push(Rung { slot, id: reference }) }
   }
 
-  aim = (hunch else (clearest + cloudiest) / 2).clamp(clearest, cloudiest)
+  aim = if hunch is some(grade) and clearest <= grade <= cloudiest {
+    grade
+  } else {
+    (clearest + cloudiest) / 2
+  }
+
   nearest = try useful.min_by(rung => (rung.slot - aim).abs())
   Question { left: id, right: nearest.id, purpose: :place }
 }

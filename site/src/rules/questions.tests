@@ -24,6 +24,11 @@ test "a hunch is tested against the two references of its grade" {
   expect first_question(tray_with("{confirmed} 7<2"), focus) == (7, 1, :place)
 }
 
+test "once a hunch has proved wrong, the halving resumes" {
+  expect first_question(tray_with("{confirmed} 7>1"), Focus { piece: 7, hunch: 0 })
+    == (7, 3, :place)
+}
+
 test "after five answers an older one is repeated, with its sides swapped" {
   expect first_question(tray_with("{confirmed} 5>4")) == (6, 3, :place)
   expect first_question(tray_with("{confirmed} 5>4 6<1")) is some((2, 1, :repeat) | (3, 2, :repeat))
