@@ -22,18 +22,36 @@ pub fn find_conflicts(links: [Link]) -> List<Chain> {
   claim every circle in result { is_circle(circle, links) }
   claim if result.is_empty() { has_no_circle(links) }
 
+  // No circle goes unnoticed, however many there are: each has a pair that's in a reported one.
+  claim every chain: Chain {
+    if is_circle(chain, links) {
+      any link in chain { is_disputed(result, link.from, link.to) }
+    }
+  }
+
   var accepted = List<Link>(), conflicts = List<Chain>()
   for at, link in links {
     invariant every earlier in accepted { links.has(earlier) }
     invariant every circle in conflicts { is_circle(circle, links) }
     invariant if conflicts.is_empty() { accepted == links[..at] }
     invariant has_no_circle(accepted)
+    invariant every done in links[..at] {
+      accepted.has(done) or is_disputed(conflicts, done.from, done.to)
+    }
 
     if way_back(accepted, link) is some(chain) {
       if not is_reported(conflicts, link) { conflicts.push(chain + [link]) }
     } else {
       accepted.push(link)
     }
+  }
+
+  prove every chain: Chain {
+    if is_circle(chain, links) {
+      any link in chain { is_disputed(conflicts, link.from, link.to) }
+    }
+  } by {
+    prove not is_circle(chain, accepted)
   }
 
   conflicts

@@ -26,23 +26,58 @@ test "separate slips are separate conflicts" {
   expect conflicts_in("1<2 3<4 4<3 2<1") == [[2, 3], [1, 4]]
 }
 
+test "a slip is reported even if its circle runs through pieces that are in a conflict already" {
+  expect conflicts_in("1<2 2<1 1<3 3<4 4<1") == [[1, 2], [3, 4, 5]]
+}
+
 type Small = Int where 0 <= it <= 3
+type Answers = List<(Small, Small, comparison.Verdict)>
 
-// The model tries every way to rank four pieces, and knows nothing of chains.
-test "there's a conflict just when no ranking fits" (
-  answers: List<(Small, Small, comparison.Verdict)>,
-) {
-  comparisons = answers
-    .filter(((left, right, _)) => left != right)
-    .map(((left, right, verdict)) => { Comparison { number: 1, left, right, verdict } })
-
-  var can_fit = false
-  for ranking in 0..256 {
-    ranks = [ranking % 4, ranking / 4 % 4, ranking / 16 % 4, ranking / 64]
-    can_fit = can_fit or comparisons.all(made => {
-      made.verdict == helpers.honest_verdict(ranks[made.left], ranks[made.right])
-    })
+fn numbered(answers: Answers) -> List<Comparison> {
+  var comparisons = List<Comparison>()
+  for (left, right, verdict) in answers {
+    if left == right { continue }
+    comparisons.push(Comparison { number: comparisons.size + 1, left, right, verdict })
   }
 
-  expect find_conflicts(links_of(comparisons)).is_empty() == can_fit
+  comparisons
+}
+
+// The model tries every way to rank four pieces, and knows nothing of chains.
+fn fits_a_ranking(comparisons: [Comparison]) -> Bool {
+  for ranking in 0..256 {
+    ranks = [ranking % 4, ranking / 4 % 4, ranking / 16 % 4, ranking / 64]
+    if comparisons.all(made => {
+      made.verdict == helpers.honest_verdict(ranks[made.left], ranks[made.right])
+    }) {
+      return true
+    }
+  }
+
+  false
+}
+
+test "there's a conflict just when no ranking fits" (answers: Answers) {
+  comparisons = numbered(answers)
+  expect find_conflicts(links_of(comparisons)).is_empty() == fits_a_ranking(comparisons)
+}
+
+test "a ranking fits what's left when the pairs in the conflicts are set aside" (answers: Answers) {
+  comparisons = numbered(answers)
+  listed = find_conflicts(links_of(comparisons)).flat_map(circle => circle)
+  left_over = comparisons.filter(made => {
+    not listed.any(link => Set.of([link.from, link.to]) == Set.of([made.left, made.right]))
+  })
+
+  expect fits_a_ranking(left_over)
+}
+
+test "no ranking fits a conflict, but one does without any one of its answers" (answers: Answers) {
+  for circle in find_conflicts(links_of(numbered(answers))) {
+    listed = circle.map(link => link.comparison)
+    expect not fits_a_ranking(listed)
+    for doubted in listed {
+      expect fits_a_ranking(listed.filter(made => made != doubted))
+    }
+  }
 }

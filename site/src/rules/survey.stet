@@ -2,7 +2,7 @@
 // reference the rest put each piece on.
 import ./chains { Chain, Link, Reach, Toward, explore, is_chain, is_strict, links_of }
 import ./comparison { PieceId }
-import ./conflicts { find_conflicts, is_disputed }
+import ./conflicts { find_conflicts, has_no_circle, is_disputed }
 import ./tray { Tray }
 
 pub type Survey {
@@ -22,6 +22,8 @@ pub type Survey {
         and not link.comparison.is_withdrawn
         and not is_disputed(@conflicts, link.from, link.to))
   }
+  // What still counts never contradicts itself, however many conflicts there are.
+  claim has_no_circle(@trusted)
   claim are_explored(@toward_clear, @tray.references, @trusted, :clear)
   claim are_explored(@toward_opaque, @tray.references, @trusted, :opaque)
 
