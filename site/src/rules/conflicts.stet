@@ -11,8 +11,19 @@ pub spec fn has_no_circle(links: [Link]) -> Bool {
   every chain: Chain { not is_circle(chain, links) }
 }
 
+// Each piece on a circle begins one of its links, which is how the page names them.
+pub spec fn passes_through(circle: [Link], id: PieceId) -> Bool {
+  any link in circle { link.from == id }
+}
+
 // Whether any of the conflicts rests on a comparison of these two pieces.
 pub fn is_disputed(conflicts: [Chain], one: PieceId, other: PieceId) -> Bool {
+  claim result == any circle in conflicts {
+    any link in circle {
+      (link.from, link.to) == (one, other) or (link.to, link.from) == (one, other)
+    }
+  }
+
   conflicts.any(circle => circle.any(link => link.comparison.is_between(one, other)))
 }
 

@@ -31,6 +31,14 @@ test "a conflict takes the grade from its own pieces, and from no others" {
   expect standing_of(survey, 2) == :reference(1)
 }
 
+test "two conflicts each hold back the pieces on their own circle, and not one that's beside them" {
+  survey = Survey(tray_with("5<1 5>1 6<7 7<8 8<6 9<6 9<5 9<1"))
+  expect survey.tray.pieces.keys().filter(id => standing_of(survey, id) == :in_conflict)
+    == [5, 6, 7, 8]
+  expect standing_of(survey, 9) == :graded(0)
+  expect numbers(survey.trusted) == [6, 7, 8]
+}
+
 test "a disputed comparison holds up no grade, even if it was made twice" {
   expect standing_after("5<6 6<1 6<1") == :graded(0)
   expect standing_after("5<6 6<1 6<1 6>1") == :open(0, 4)

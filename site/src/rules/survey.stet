@@ -1,8 +1,8 @@
 // A survey is what a tray's comparisons show: which of them conflict, and which side of each
 // reference the rest put each piece on.
 import ./chains { Chain, Link, Reach, Toward, explore, is_chain, is_strict, links_of }
-import ./comparison { PieceId }
-import ./conflicts { find_conflicts, has_no_circle, is_disputed }
+import ./comparison { PieceId, Truth, is_right }
+import ./conflicts { find_conflicts, has_no_circle, is_circle, is_disputed, passes_through }
 import ./tray { Tray }
 
 pub type Survey {
@@ -68,8 +68,49 @@ pub fn Survey.new(tray: Tray) -> Survey {
   }
 }
 
+// Whether the piece is held back from any grade.
 pub fn Survey.is_in_conflict(self, id: PieceId) -> Bool {
+  claim result == any circle in @conflicts { passes_through(circle, id) }
+
   @conflicts.any(circle => circle.any(link => link.comparison.involves(id)))
+}
+
+// Not too many are held back: each is on a circle of answers that still stand, and one of those
+// has to be wrong.
+pub proof fn a_piece_is_held_back_for_a_mistake(survey: Survey, id: PieceId, truth: Truth) {
+  require survey.is_in_conflict(id)
+  claim any circle in survey.conflicts {
+    passes_through(circle, id)
+      and is_circle(circle, links_of(survey.tray.comparisons))
+      and any link in circle { not is_right(link.comparison, truth) }
+  }
+
+  if survey.conflicts.first_where(circle => passes_through(circle, id)) is some(circle) {
+    conflicts.a_conflict_has_a_mistake(circle, links_of(survey.tray.comparisons), truth)
+  }
+}
+
+// Nor too few: on any circle, listed or not, a pair is left out of the evidence, and both of its
+// pieces are held back.
+pub proof fn every_circle_holds_back_a_pair(survey: Survey, circle: Chain) {
+  require is_circle(circle, links_of(survey.tray.comparisons))
+  claim any link in circle {
+    not survey.trusted.has(link)
+      and survey.is_in_conflict(link.from)
+      and survey.is_in_conflict(link.to)
+  }
+}
+
+// A grader who made no mistake has nothing held back, and all of her answers count.
+pub proof fn right_answers_all_count(survey: Survey, truth: Truth) {
+  require every made in survey.tray.comparisons { made.is_withdrawn or is_right(made, truth) }
+  claim survey.conflicts.is_empty()
+  claim every id: PieceId { not survey.is_in_conflict(id) }
+  claim every link in links_of(survey.tray.comparisons) { survey.trusted.has(link) }
+
+  if survey.conflicts.first() is some(circle) {
+    conflicts.a_conflict_has_a_mistake(circle, links_of(survey.tray.comparisons), truth)
+  }
 }
 
 // Whether this chain shows that the piece is cloudier than the reference in this slot.
