@@ -2,7 +2,7 @@
 // the methods here can change one.
 import json { Json }
 import unicode
-import ./comparison { Comparison, Occasion, PieceId, Verdict }
+import ./comparison { Comparison, Occasion, PieceId, Verdict, contradicts }
 import ./piece { Name, Piece }
 
 pub const max_grades = 7
@@ -114,6 +114,17 @@ pub fn Tray.record(edit self, left: PieceId, right: PieceId, verdict: Verdict, o
   // Only a second look withdraws anything, and only the other answers for its own pair.
   claim every i, made in old @comparisons {
     @comparisons[i] == made or (occasion == :second_look and made.is_between(left, right))
+  }
+
+  // It withdraws all of those that disagree with it, and none that agrees.
+  claim if fails {
+    identical(self, old self)
+  } else {
+    every i, made in old @comparisons {
+      @comparisons[i].is_withdrawn
+        == (made.is_withdrawn
+          or (occasion == :second_look and contradicts(made, @comparisons[old @comparisons.size])))
+    }
   }
 
   if left == right or not @pieces.has(left) or not @pieces.has(right) { fail Refusal.no_such_piece }

@@ -27,6 +27,13 @@ test "a second look withdraws the answers that it overrules, and a repeat doesn'
   expect withdrawn(tray) == [3, 4, 5]
 }
 
+test "a second look keeps a tie that it agrees with, and doesn't restore what was withdrawn" {
+  var tray = tray_with("5=1 1=5 5<1 1=5")
+  tray.set_withdrawn(4, true)
+  tray.record(5, 1, :alike, :second_look)
+  expect withdrawn(tray) == [3, 4]
+}
+
 test "a piece can't be two references" {
   var tray = tray_with("")
   expect tray.change_ladder(:set_reference(0, 2)) fails Refusal.already_a_reference
