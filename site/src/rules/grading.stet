@@ -55,6 +55,18 @@ pub fn standing_of(survey: Survey, id: PieceId) -> Standing {
   claim (result is :reference(_)) == survey.tray.is_reference(id)
   claim if result is :reference(slot) { survey.tray.references.get(slot) == some(some(id)) }
 
+  // A piece with no grade is told why, and the range that it's shown is just the grades left to it.
+  claim (result == :in_conflict) == (survey.is_in_conflict(id) and not survey.tray.is_reference(id))
+  claim if result is :open(clearest, cloudiest) {
+    0 <= clearest < cloudiest < survey.tray.grades.size and every grade in 0..survey.tray.grades.size {
+      is_unopposed(survey, id, grade) == (clearest <= grade <= cloudiest)
+    }
+  }
+
+  claim if result == :stranded {
+    every grade in 0..survey.tray.grades.size { not is_unopposed(survey, id, grade) }
+  }
+
   if survey.tray.references.find(some(id)) is some(slot) { return :reference(slot) }
   if survey.is_in_conflict(id) { return :in_conflict }
 
@@ -133,6 +145,35 @@ pub fn objections(survey: Survey, id: PieceId, grade: Int) -> List<Finding> {
 
 // The evidence that has narrowed a piece's place so far, from the nearest reference on each side.
 pub fn grounds(survey: Survey, id: PieceId) -> List<Finding> {
+  // Each chain is real, and shows what its finding says.
+  claim every found in result {
+    if found.is_beyond {
+      survey.shows_beyond(found.chain, found.slot, id)
+    } else {
+      survey.shows_within(found.chain, found.slot, id)
+    }
+  }
+
+  // Whatever a chain shows, there's a finding that says as much or more.
+  claim every slot in 0..survey.tray.references.size {
+    every chain: Chain {
+      (if survey.shows_beyond(chain, slot, id) {
+        any found in result { found.is_beyond and found.slot >= slot }
+      }) and (if survey.shows_within(chain, slot, id) {
+        any found in result { not found.is_beyond and found.slot <= slot }
+      })
+    }
+  }
+
+  // There's at most one for each side, and the clear side comes first.
+  claim every later in 1..result.size { result[later - 1].is_beyond and not result[later].is_beyond }
+
+  // So a graded piece's findings are for the references of its own grade.
+  claim if standing_of(survey, id) is :graded(grade) {
+    (every found in result { found.slot == if found.is_beyond { grade - 1 } else { grade } })
+      and result.size == if grade == 0 or grade == survey.tray.references.size { 1 } else { 2 }
+  }
+
   var found = List<Finding>()
   (before, after) = (clearest_grade(survey, id) - 1, cloudiest_grade(survey, id))
   if survey.beyond(before, id) is some(chain) {

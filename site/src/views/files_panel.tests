@@ -1,6 +1,6 @@
 import json
 import test_tabs { BrowserTab, css, open_tab }
-import /site/src/helpers { answer, column, open_with, prompt }
+import /site/src/helpers { answer, column, open_on, open_with, prompt }
 import /site/src/rules/helpers as rules
 
 with test_tabs
@@ -31,6 +31,17 @@ test "the spreadsheet gives a grade only to a piece that has one" {
     "P7,,,In conflict,",
     "P8,,,Not placed,",
   ]
+}
+
+test "the spreadsheet's evidence is the whole of each chain, and nothing withdrawn" {
+  var tray = rules.tray_with("5>2 6>2 5=6 5<4 7<3 5<7")
+  tray.set_withdrawn(1, true)
+  tab = open_on(tray)
+  tab.click("Download or start over")
+  tab.click("Download the grades")
+  row = tab.downloads()[0].text().replace(`"`, "").lines().map(line => Text(line))[5]
+  expect row
+    == "P5,,Cloudy,Graded,#2 P6 is cloudier than P2; #3 P5 looks the same as P6; #6 P5 is clearer than P7; #5 P7 is clearer than P3"
 }
 
 test "a backup is restored, and downloads again just as it was" {
