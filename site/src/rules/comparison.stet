@@ -55,8 +55,8 @@ pub spec fn is_right(comparison: Comparison, truth: Truth) -> Bool {
   }
 }
 
-// Whether the two are about the same pair and give different answers. It's spelled out here, so that
-// a slip in `is_between` or `agrees_with` can't hide in the claims too.
+// Whether the two are about the same pair and give different answers. It's spelled out here, so
+// that a slip in `is_between` or `agrees_with` can't hide in the claims too.
 pub spec fn contradicts(one: Comparison, other: Comparison) -> Bool {
   if (one.left, one.right) == (other.left, other.right) { return one.verdict != other.verdict }
   (one.left, one.right) == (other.right, other.left) and match one.verdict {
@@ -67,7 +67,12 @@ pub spec fn contradicts(one: Comparison, other: Comparison) -> Bool {
 }
 
 // A second look that's right withdraws every wrong answer for its pair, and no right one.
-pub proof fn a_right_answer_contradicts_just_the_wrong(earlier: Comparison, latest: Comparison, truth: Truth) {
+pub proof fn a_right_answer_contradicts_just_the_wrong(
+  earlier: Comparison,
+  latest: Comparison,
+  truth: Truth,
+) {
   require is_right(latest, truth)
-  claim contradicts(earlier, latest) == (earlier.is_between(latest.left, latest.right) and not is_right(earlier, truth))
+  claim contradicts(earlier, latest)
+    == (earlier.is_between(latest.left, latest.right) and not is_right(earlier, truth))
 }

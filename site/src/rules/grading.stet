@@ -58,9 +58,10 @@ pub fn standing_of(survey: Survey, id: PieceId) -> Standing {
   // A piece with no grade is told why, and the range that it's shown is just the grades left to it.
   claim (result == :in_conflict) == (survey.is_in_conflict(id) and not survey.tray.is_reference(id))
   claim if result is :open(clearest, cloudiest) {
-    0 <= clearest < cloudiest < survey.tray.grades.size and every grade in 0..survey.tray.grades.size {
-      is_unopposed(survey, id, grade) == (clearest <= grade <= cloudiest)
-    }
+    0 <= clearest < cloudiest < survey.tray.grades.size
+      and every grade in 0..survey.tray.grades.size {
+        is_unopposed(survey, id, grade) == (clearest <= grade <= cloudiest)
+      }
   }
 
   claim if result == :stranded {
@@ -97,6 +98,27 @@ fn cloudiest_grade(survey: Survey, id: PieceId) -> Int {
   }
 
   survey.tray.references.size
+}
+
+// Nothing but the comparisons and the references decides where a piece goes on the ladder.
+pub proof fn places_follow_from_the_evidence(one: Survey, other: Survey) {
+  require one.tray.comparisons == other.tray.comparisons
+  require one.tray.references == other.tray.references
+  claim every id: PieceId {
+    if standing_of(one, id) is :graded(_) | :reference(_)
+        or standing_of(other, id) is :graded(_) | :reference(_) {
+      standing_of(one, id) == standing_of(other, id)
+    }
+  }
+
+  prove one.conflicts == other.conflicts
+  prove every link: chains.Link { one.trusted.has(link) == other.trusted.has(link) }
+  prove every id: PieceId {
+    every grade: Int {
+      is_placed(one, id, grade) == is_placed(other, id, grade)
+        and is_unopposed(one, id, grade) == is_unopposed(other, id, grade)
+    }
+  }
 }
 
 // The harm that must never happen: a grader who made no mistake is shown a wrong grade.
@@ -159,19 +181,23 @@ pub fn grounds(survey: Survey, id: PieceId) -> List<Finding> {
     every chain: Chain {
       (if survey.shows_beyond(chain, slot, id) {
         any found in result { found.is_beyond and found.slot >= slot }
-      }) and (if survey.shows_within(chain, slot, id) {
-        any found in result { not found.is_beyond and found.slot <= slot }
       })
+        and (if survey.shows_within(chain, slot, id) {
+          any found in result { not found.is_beyond and found.slot <= slot }
+        })
     }
   }
 
   // There's at most one for each side, and the clear side comes first.
-  claim every later in 1..result.size { result[later - 1].is_beyond and not result[later].is_beyond }
+  claim every later in 1..result.size {
+    result[later - 1].is_beyond and not result[later].is_beyond
+  }
 
   // So a graded piece's findings are for the references of its own grade.
   claim if standing_of(survey, id) is :graded(grade) {
-    (every found in result { found.slot == if found.is_beyond { grade - 1 } else { grade } })
-      and result.size == if grade == 0 or grade == survey.tray.references.size { 1 } else { 2 }
+    (every found in result {
+      found.slot == if found.is_beyond { grade - 1 } else { grade }
+    }) and result.size == if grade == 0 or grade == survey.tray.references.size { 1 } else { 2 }
   }
 
   var found = List<Finding>()

@@ -5,7 +5,7 @@ import ./comparison { PieceId }
 import ./conflicts { is_disputed }
 import ./grading { Standing, standing_of }
 import ./survey { Survey }
-import ./tray { FormerPlace, LadderChange, Tray }
+import ./tray { FormerPlace, LadderChange, Tray, is_carried_out }
 
 pub data Rung { slot: Int, id: PieceId }
 
@@ -39,13 +39,35 @@ pub fn has_place(survey: Survey, id: PieceId) -> Bool {
   standing_of(survey, id) is :graded(_) | :reference(_)
 }
 
+// Whether `after` lists the pieces that a change to the ladder has left without a place, each with
+// the place that it had last.
+pub spec fn lists_the_unsettled(before: Survey, after: Survey) -> Bool {
+  every id: PieceId {
+    listed = after.tray.unsettled.get(id)
+    if not before.tray.pieces.has(id) or standing_of(after, id) is :graded(_) | :reference(_) {
+      listed is none
+    } else {
+      match standing_of(before, id) {
+        :graded(grade) => listed == some(:grade(before.tray.grades[grade]))
+        :reference(slot) => listed == some(:reference(slot))
+        else => listed == before.tray.unsettled.get(id)
+      }
+    }
+  }
+}
+
 // Changes the ladder, and lists for another look each piece that this leaves without a place.
 pub fn apply(edit tray: Tray, change: LadderChange) {
   claim tray.comparisons == old tray.comparisons and identical(tray.pieces, old tray.pieces)
+  claim succeeds == (old tray).allows(change)
+  claim if fails { identical(tray, old tray) } else { is_carried_out(old tray, change, tray) }
+  claim if succeeds { lists_the_unsettled(Survey(old tray), Survey(tray)) }
 
   before = Survey(tray)
   tray.change_ladder(change)
-  tray.set_unsettled(left_unsettled(before, Survey(tray)))
+  after = Survey(tray)
+  tray.set_unsettled(left_unsettled(before, after))
+  proof grading.places_follow_from_the_evidence(after, Survey(tray))
 }
 
 fn left_unsettled(before: Survey, after: Survey) -> Map<PieceId, FormerPlace> {
@@ -56,6 +78,8 @@ fn left_unsettled(before: Survey, after: Survey) -> Map<PieceId, FormerPlace> {
         and not has_place(after, id)
         and (has_place(before, id) or before.tray.unsettled.has(id)))
   }
+
+  claim every id, place in result { former_place(before, id) == place }
 
   var unsettled = Map<PieceId, FormerPlace>()
   for id, _ in before.tray.pieces {
@@ -78,12 +102,18 @@ fn former_place(survey: Survey, id: PieceId) -> FormerPlace? {
 // Takes the pieces that have found a place again off the list.
 pub fn settle(edit tray: Tray) {
   claim tray.comparisons == old tray.comparisons and identical(tray.pieces, old tray.pieces)
+  claim tray.grades == old tray.grades and tray.references == old tray.references
+  claim every id: PieceId {
+    tray.unsettled.get(id)
+      == if has_place(Survey(tray), id) { none } else { (old tray).unsettled.get(id) }
+  }
 
   if tray.unsettled.is_empty() { return }
   now = Survey(tray)
   var still_unsettled = tray.unsettled
   still_unsettled.retain((id, _) => not has_place(now, id))
   tray.set_unsettled(still_unsettled)
+  proof grading.places_follow_from_the_evidence(now, Survey(tray))
 }
 
 // What putting in a new reference would do to the pieces that have a grade now.

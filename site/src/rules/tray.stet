@@ -155,10 +155,49 @@ pub type LadderChange =
   | merge_grades(slot: Int)
   | rename_grade(grade: Int, name: Name)
 
+pub spec fn Tray.allows(self, change: LadderChange) -> Bool {
+  slots = @references.size
+  match change {
+    :set_reference(slot, none) => 0 <= slot < slots
+    :set_reference(slot, some(id)) =>
+      0 <= slot < slots and @pieces.has(id) and not @references.has(some(id))
+    :swap_references(slot, other) => 0 <= slot < slots and 0 <= other < slots
+    :split_grade(grade, _) => 0 <= grade <= slots and @grades.size < max_grades
+    :merge_grades(slot) => 0 <= slot < slots and @grades.size > 2
+    :rename_grade(grade, _) => 0 <= grade <= slots
+  }
+}
+
+// Whether the ladder of `after` is that of `before`, with this change and no other.
+pub spec fn is_carried_out(before: Tray, change: LadderChange, after: Tray) -> Bool {
+  (grades, references) = (before.grades, before.references)
+  before.allows(change) and match change {
+    :set_reference(slot, piece) => {
+      after.grades == grades and after.references == references.with_item_at(slot, piece)
+    }
+    :swap_references(slot, other) => {
+      after.grades == grades
+        and after.references
+          == references.with_item_at(slot, references[other]).with_item_at(other, references[slot])
+    }
+    :split_grade(grade, new_name) => {
+      after.grades == grades[..grade + 1] + [new_name] + grades[grade + 1..]
+        and after.references == references[..grade] + [none] + references[grade..]
+    }
+    :merge_grades(slot) => {
+      after.grades == grades.without(slot + 1) and after.references == references.without(slot)
+    }
+    :rename_grade(grade, name) => {
+      after.grades == grades.with_item_at(grade, name) and after.references == references
+    }
+  }
+}
+
 pub fn Tray.change_ladder(edit self, change: LadderChange) {
   // However the ladder changes, every comparison and every piece is kept as it was.
   claim @comparisons == old @comparisons and identical(@pieces, old @pieces)
-  claim if fails { identical(self, old self) }
+  claim succeeds == (old self).allows(change)
+  claim if fails { identical(self, old self) } else { is_carried_out(old self, change, self) }
   claim if change is :set_reference(slot, some(id)) {
     if 0 <= slot < @references.size and @pieces.has(id) and not (old self).is_reference(id) {
       succeeds
