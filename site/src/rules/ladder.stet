@@ -119,12 +119,67 @@ pub fn settle(edit tray: Tray) {
 // What putting in a new reference would do to the pieces that have a grade now.
 pub data Forecast { kept: Int = 0, regraded: List<PieceId> = [], ungraded: List<PieceId> = [] }
 
+spec fn keeps_grade(before: Survey, after: Survey, id: PieceId) -> Bool {
+  standing_of(before, id) is :graded(_) and standing_of(after, id) == standing_of(before, id)
+}
+
+spec fn changes_grade(before: Survey, after: Survey, id: PieceId) -> Bool {
+  standing_of(before, id) is :graded(was) and standing_of(after, id) is :graded(now) and now != was
+}
+
+spec fn loses_grade(before: Survey, after: Survey, id: PieceId) -> Bool {
+  standing_of(before, id) is :graded(_)
+    and standing_of(after, id) is not (:graded(_) | :reference(_))
+}
+
+// Whether the forecast says what happened between these two. A piece that has become a reference
+// isn't in any of its three parts.
+pub spec fn came_true(outcome: Forecast, before: Survey, after: Survey) -> Bool {
+  outcome.kept == before.tray.pieces.keys().count(id => keeps_grade(before, after, id))
+    and every id: PieceId {
+      is_piece = before.tray.pieces.has(id)
+      outcome.regraded.has(id) == (is_piece and changes_grade(before, after, id))
+        and outcome.ungraded.has(id) == (is_piece and loses_grade(before, after, id))
+    }
+}
+
 pub fn forecast(before: Survey, slot: Int, reference: PieceId) -> Forecast {
-  var trial = copy before.tray
-  trial.change_ladder(:set_reference(slot, reference))
-  after = Survey(trial)
+  claim succeeds == before.tray.allows(:set_reference(slot, reference))
+
+  differences(before, Survey(trial_with(before.tray, slot, reference)))
+}
+
+// The forecast is true of any tray that has the new reference and the same comparisons, as `apply`
+// leaves it.
+pub proof fn a_forecast_comes_true(before: Survey, slot: Int, reference: PieceId, after: Survey) {
+  require is_carried_out(before.tray, :set_reference(slot, reference), after.tray)
+  require after.tray.comparisons == before.tray.comparisons
+  claim came_true(forecast(before, slot, reference), before, after)
+
+  tried = Survey(trial_with(before.tray, slot, reference))
+  grading.places_follow_from_the_evidence(tried, after)
+  prove before.tray.pieces.keys().count(id => keeps_grade(before, tried, id))
+    == before.tray.pieces.keys().count(id => keeps_grade(before, after, id))
+}
+
+fn trial_with(take tray: Tray, slot: Int, reference: PieceId) -> Tray {
+  tray.change_ladder(:set_reference(slot, reference))
+  tray
+}
+
+fn differences(before: Survey, after: Survey) -> Forecast {
+  claim came_true(result, before, after)
+
+  ids = before.tray.pieces.keys()
   var outcome = Forecast {}
-  for id, _ in before.tray.pieces {
+  for at, id in ids {
+    invariant outcome.kept == ids[..at].count(done => keeps_grade(before, after, done))
+    invariant every other: PieceId {
+      outcome.regraded.has(other) == (ids[..at].has(other) and changes_grade(before, after, other))
+        and outcome.ungraded.has(other)
+          == (ids[..at].has(other) and loses_grade(before, after, other))
+    }
+
     :graded(former) = standing_of(before, id) else continue
     match standing_of(after, id) {
       :reference(_) => {}
