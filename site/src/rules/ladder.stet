@@ -15,9 +15,33 @@ pub type Order = confirmed | unchecked | disputed | wrong(Chain)
 // Two references with no other between them. The lower one is meant to be the clearer.
 pub data Gap { lower: Rung, upper: Rung, order: Order }
 
+spec fn is_gap(survey: Survey, gap: Gap) -> Bool {
+  (references, lower, upper) = (survey.tray.references, gap.lower, gap.upper)
+  0 <= lower.slot < upper.slot < references.size
+    and references[lower.slot] == lower.id
+    and references[upper.slot] == upper.id
+    and (every between in lower.slot + 1..upper.slot { references[between] is none })
+    and gap.order == order_of(survey, lower, upper)
+}
+
 pub fn gaps(survey: Survey) -> List<Gap> {
+  // Each two neighbors are checked, and no others.
+  claim every gap: Gap { result.has(gap) == is_gap(survey, gap) }
+
   var found = List<Gap>(), previous: Rung? = none
   for slot, reference in survey.tray.references {
+    invariant if previous is some(last) {
+      0 <= last.slot < slot and survey.tray.references[last.slot] == last.id
+    }
+
+    invariant every passed in (previous?.slot else -1) + 1..slot {
+      survey.tray.references[passed] is none
+    }
+
+    invariant every gap: Gap {
+      found.has(gap) == (gap.upper.slot < slot and is_gap(survey, gap))
+    }
+
     upper = Rung { slot, id: reference else continue }
     if previous is some(lower) {
       found.push(Gap { lower, upper, order: order_of(survey, lower, upper) })
@@ -30,6 +54,13 @@ pub fn gaps(survey: Survey) -> List<Gap> {
 }
 
 fn order_of(survey: Survey, lower: Rung, upper: Rung) -> Order {
+  claim (result == :confirmed)
+    == any chain: Chain { survey.shows_beyond(chain, lower.slot, upper.id) }
+  claim if result is :wrong(chain) { survey.shows_within(chain, lower.slot, upper.id) }
+  claim if result is :unchecked | :disputed {
+    every chain: Chain { not survey.shows_within(chain, lower.slot, upper.id) }
+  }
+
   if survey.beyond(lower.slot, upper.id) is not none { return :confirmed }
   if survey.within(lower.slot, upper.id) is some(chain) { return :wrong(chain) }
   if is_disputed(survey.conflicts, lower.id, upper.id) { :disputed } else { :unchecked }
