@@ -4,6 +4,7 @@ import extra/undo
 import ./rules/board { lay_out }
 import ./rules/comparison { PieceId }
 import ./rules/ladder
+import ./rules/mending { read_saved }
 import ./rules/practice { practice_tray }
 import ./rules/survey { Survey }
 import ./rules/tray { LadderChange, Refusal, Tray }
@@ -18,11 +19,20 @@ pub type Shelf = practice | own
 pub var shelf = Shelf.from_name(Storage.get(:local, shelf_key) else "") else Shelf.practice
 var history = undo.History<Tray>.new(max_steps: undo_steps)
 
-live saved_practice =
-  storage.slot("amber-practice-tray", fresh_practice_tray, on.outside_change: forget(:practice))
+live saved_practice = storage.slot(
+  "amber-practice-tray",
+  fresh_practice_tray,
+  from_text: read_saved,
+  on.outside_change: forget(:practice),
+)
 
-live saved_own =
-  storage.slot("amber-own-tray", Tray(), area: :unsent, on.outside_change: forget(:own))
+live saved_own = storage.slot(
+  "amber-own-tray",
+  Tray(),
+  from_text: read_saved,
+  area: :unsent,
+  on.outside_change: forget(:own),
+)
 
 pub live tray = if @shelf == :own { @saved_own.value } else { @saved_practice.value }
 pub live is_unreadable = @shelf == :own and @saved_own.is_unreadable

@@ -7,7 +7,13 @@ import ./piece { Name, Piece }
 
 pub const max_grades = 7
 
-pub type Refusal = no_such_piece | label_taken | already_a_reference | in_use | no_such_place
+pub type Refusal =
+  | no_such_piece
+  | label_taken
+  | name_taken
+  | already_a_reference
+  | in_use
+  | no_such_place
 
 // Where a piece stood before the ladder changed. A grade is kept by name, since it may be gone.
 pub type FormerPlace = grade(Text) | reference(slot: Int)
@@ -36,8 +42,24 @@ pub type Tray {
   claim every i, made in @comparisons {
     made.number == i + 1 and @pieces.has(made.left) and @pieces.has(made.right)
   }
+  claim has_distinct_labels(@pieces)
+  // No two grades have the same name.
+  // allow(slow-guard): There are at most max_grades.
+  claim every i, one in @grades {
+    every j, other in @grades { i == j or unicode.trim(one) != unicode.trim(other) }
+  }
+  claim every id, _ in @unsettled { @pieces.has(id) }
 
 pub Tray is Json
+
+// The grader tells pieces apart by their labels, so "ba-1" and "BA-1" count as the same. This is
+// tested of every tray that's read, so each key is worked out just once.
+spec fn has_distinct_labels(pieces: Map<PieceId, Piece>) -> Bool {
+  keys = pieces.values().map(piece => unicode.name_key(piece.label))
+  every i in 0..keys.size {
+    every j in 0..i { keys[i] != keys[j] }
+  }
+}
 
 pub fn Tray.new() -> Tray {
   Tray {
@@ -52,8 +74,17 @@ pub fn Tray.new() -> Tray {
 
 pub fn Tray.is_reference(self, id: PieceId) -> Bool { @references.has(some(id)) }
 
-// The grader tells pieces apart by their labels, so "ba-1" and "BA-1" count as the same.
+pub fn Tray.has_grade(self, name: Str) -> Bool {
+  @grades.any(known => unicode.trim(known) == unicode.trim(name))
+}
+
 pub fn Tray.find_label(self, label: Str) -> PieceId? {
+  claim if result is some(id) {
+    @pieces.get(id) is some(piece) and unicode.name_key(piece.label) == unicode.name_key(label)
+  } else {
+    every _, piece in @pieces { unicode.name_key(piece.label) != unicode.name_key(label) }
+  }
+
   wanted = unicode.name_key(label)
   for id, piece in @pieces {
     if unicode.name_key(piece.label) == wanted { return id }
@@ -65,6 +96,7 @@ pub fn Tray.find_label(self, label: Str) -> PieceId? {
 pub fn Tray.add_piece(edit self, piece: Piece) -> ignorable PieceId {
   claim @comparisons == old @comparisons
   claim every id, known in old @pieces { @pieces.get(id) == known }
+  claim succeeds == ((old self).find_label(piece.label) is none)
   claim if succeeds { @pieces.get(result) == piece }
 
   if @find_label(piece.label) is not none { fail Refusal.label_taken }
@@ -75,6 +107,11 @@ pub fn Tray.add_piece(edit self, piece: Piece) -> ignorable PieceId {
 
 pub fn Tray.describe_piece(edit self, id: PieceId, piece: Piece) {
   claim @comparisons == old @comparisons
+  claim succeeds == (old @pieces.has(id) and ((old self).find_label(piece.label) else id) == id)
+  claim if succeeds { @pieces.get(id) == piece }
+  claim every other: PieceId {
+    other == id or @pieces.get(other) == (old @pieces).get(other)
+  }
 
   if not @pieces.has(id) { fail Refusal.no_such_piece }
   if @find_label(piece.label) is some(owner) and owner != id { fail Refusal.label_taken }
@@ -162,9 +199,10 @@ pub spec fn Tray.allows(self, change: LadderChange) -> Bool {
     :set_reference(slot, some(id)) =>
       0 <= slot < slots and @pieces.has(id) and not @references.has(some(id))
     :swap_references(slot, other) => 0 <= slot < slots and 0 <= other < slots
-    :split_grade(grade, _) => 0 <= grade <= slots and @grades.size < max_grades
+    :split_grade(grade, name) =>
+      0 <= grade <= slots and @grades.size < max_grades and not @has_grade(name)
     :merge_grades(slot) => 0 <= slot < slots and @grades.size > 2
-    :rename_grade(grade, _) => 0 <= grade <= slots
+    :rename_grade(grade, name) => 0 <= grade <= slots and not @has_grade(name)
   }
 }
 
@@ -220,6 +258,7 @@ pub fn Tray.change_ladder(edit self, change: LadderChange) {
       @references.swap(slot, other)
     }
     :split_grade(grade, new_name) if 0 <= grade < @grades.size < max_grades => {
+      if @has_grade(new_name) { fail Refusal.name_taken }
       @grades.insert(grade + 1, new_name)
       @references.insert(grade, none)
     }
@@ -227,11 +266,16 @@ pub fn Tray.change_ladder(edit self, change: LadderChange) {
       _ = @grades.remove(slot + 1)
       _ = @references.remove(slot)
     }
-    :rename_grade(grade, name) if 0 <= grade < @grades.size => @grades[grade] = name
+    :rename_grade(grade, name) if 0 <= grade < @grades.size => {
+      if @has_grade(name) { fail Refusal.name_taken }
+      @grades[grade] = name
+    }
     else => fail Refusal.no_such_place
   }
 }
 
 pub fn Tray.set_unsettled(edit self, take unsettled: Map<PieceId, FormerPlace>) {
+  proved require every id, _ in unsettled { @pieces.has(id) }
+
   @unsettled = unsettled
 }

@@ -56,3 +56,23 @@ test "a saved tray reads back, unless it has been edited to break a rule" {
   expect json.try_decode<Tray>(text.replace("[1,2,3,4]", "[1,2,2,4]")) is none
   expect json.try_decode<Tray>(text.replace(`"left":5`, `"left":50`)) is none
 }
+
+test "a saved tray isn't read if it's ambiguous, or lists a piece that doesn't exist" {
+  text = json.encode(tray_with("5<1"))
+  (sound, edited) = each(
+    (`"P6"`, `"P5"`),
+    (`"P6"`, `" p5"`),
+    (`"Opaque"`, `"Clear"`),
+    (`"Opaque"`, `"Clear "`),
+    (`"unsettled":[]`, `"unsettled":[[50,{"grade":"Hazy"}]]`),
+  )
+
+  expect text.contains(sound)
+  expect json.try_decode<Tray>(text.replace(sound, edited)) is none
+}
+
+test "a grade can't be given another's name, by a split or by renaming" {
+  var tray = tray_with("")
+  change = each(LadderChange.split_grade(1, "Milky"), LadderChange.rename_grade(1, "Milky"))
+  expect tray.change_ladder(change) fails Refusal.name_taken
+}

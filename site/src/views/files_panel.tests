@@ -65,6 +65,26 @@ test "a file that isn't a backup changes nothing" {
   expect prompt(tab) == "Your tray is empty"
 }
 
+test "a backup that's been edited to repeat a name, or to list an unknown piece, is refused" {
+  (sound, edited) = each(
+    (`"P6"`, `"P5"`),
+    (`"Opaque"`, `"Clear"`),
+    (`"unsettled":[]`, `"unsettled":[[50,{"grade":"Hazy"}]]`),
+  )
+
+  tab = open_own_files()
+  restore_from(tab, json.encode(rules.tray_with("5<1 6>4")).replace(sound, edited))
+  expect tab.is_visible("That isn't a backup from this page, so nothing has changed.")
+  expect prompt(tab) == "Your tray is empty"
+}
+
+test "such a backup that the browser holds already still opens, with its labels told apart" {
+  tab = open_own_files()
+  tab.store(:unsent, "amber-own-tray", json.encode(rules.tray_with("5<1 6>4")).replace("P6", "P5"))
+  tab.reload()
+  expect column(tab, 0) == ["P5"] and column(tab, 4) == ["P5 (duplicate)"]
+}
+
 test "starting over asks first, and can be undone" {
   tab = open_with("5<1")
   tab.click("Download or start over")

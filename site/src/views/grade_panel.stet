@@ -35,7 +35,7 @@ pub view GradePanel(grade: Int) {
 view NameForm(label: Str, button: Str, on.name: Name) {
   var typed = ""
   live name = Name.of(unicode.trim(@typed))
-  live is_taken = @name is some(valid) and desk.tray.grades.has(valid)
+  live is_taken = @name is some(valid) and desk.tray.has_grade(valid)
 
   <form on.submit={if @name is some(valid) and not @is_taken { on.name(valid) }}>
     <label>{label} <input value={edit @typed}/></label>
