@@ -6,6 +6,7 @@ import widgets/tooltips
 import ./commands
 import ./desk
 import ./dialogs
+import ./rules/tray { keeps_answers }
 import ./views/add_panel { AddPanel }
 import ./views/another_look { AnotherLook }
 import ./views/bench { Bench }
@@ -20,6 +21,20 @@ import ./views/objection_panel { ObjectionPanel }
 import ./views/piece_panel { PiecePanel }
 import ./views/reference_panel { ReferencePanel }
 import ./views/stone { StonePaints }
+
+// A tray is saved in just four ways, and `desk.change` keeps every comparison. So one is lost only
+// by Undo or Redo, or if she agrees to start over or to restore a backup.
+claim never uses desk.save except [desk.save_change, desk.undo, desk.redo, desk.replace_tray]
+
+claim before desk.save_change(next) {
+  any desk.newest_tray() returned was { keeps_answers(was.comparisons, next.comparisons) }
+}
+
+claim never uses Storage.set except [desk.save, desk.take_down]
+claim never uses desk.undo except [commands.press, Masthead]
+claim never uses desk.redo except [commands.press, Masthead]
+claim never uses desk.replace_tray except [files_panel.start_over, files_panel.restore]
+claim before desk.replace_tray(_) { dialog.confirm returned true }
 
 view Page() {
   <div class="app" on.keydown={commands.press(event)}>

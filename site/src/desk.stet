@@ -1,7 +1,8 @@
-// The tray that's on the desk, and all that follows from it. Every change goes through `change`.
+// The tray that's on the desk, and all that follows from it.
 import storage
 import extra/undo
 import ./rules/board { lay_out }
+import ./rules/changes { Change }
 import ./rules/comparison { PieceId }
 import ./rules/ladder
 import ./rules/mending { read_saved }
@@ -49,31 +50,31 @@ pub fn fresh_tray() -> Tray {
 }
 
 // Makes a change as one step that can be undone. If it's refused, the tray stays as it was.
-pub fn change(make_change: fn(edit Tray) fails Refusal) fails Refusal {
-  read_again()
-  var next = copy @tray
-  make_change(edit next)
-  ladder.settle(edit next)
-  if next == @tray { return }
-  @history.record(@tray)
-  save(next)
-}
+pub fn change(wanted: Change) fails Refusal { save_change(changes.changed(newest_tray(), wanted)) }
+
+// This is apart from `step_to` so that the claims in app.stet can tell it from a replacement.
+fn save_change(next: Tray) { step_to(next) }
 
 pub fn set_withdrawn(number: Int, is_withdrawn: Bool) {
-  change(it => it.set_withdrawn(number, is_withdrawn))
+  change(:set_withdrawn(number, is_withdrawn))
 }
 
-pub fn change_ladder(wanted: LadderChange) { change(it => ladder.apply(edit it, wanted)) }
+pub fn change_ladder(wanted: LadderChange) { change(:change_ladder(wanted)) }
+
+// Puts another tray in this one's place, as one step that can be undone.
+pub fn replace_tray(take next: Tray) {
+  read_again()
+  ladder.settle(edit next)
+  step_to(next)
+}
 
 pub fn undo() {
-  read_again()
-  var earlier = copy @tray
+  var earlier = newest_tray()
   if @history.undo(edit earlier) { save(earlier) }
 }
 
 pub fn redo() {
-  read_again()
-  var later = copy @tray
+  var later = newest_tray()
   if @history.redo(edit later) { save(later) }
 }
 
@@ -90,6 +91,17 @@ fn forget(changed: Shelf) {
 
 fn read_again() {
   if @shelf == :own { @saved_own.read_again() } else { @saved_practice.read_again() }
+}
+
+fn newest_tray() -> Tray {
+  read_again()
+  copy @tray
+}
+
+fn step_to(next: Tray) {
+  if next == @tray { return }
+  @history.record(@tray)
+  save(next)
 }
 
 fn save(next: Tray) {

@@ -59,7 +59,7 @@ pub action answer(verdict: Verdict) {
   skip if running
 
   asked = copy @question else return
-  desk.change(tray => tray.record(asked.left, asked.right, verdict, asked.occasion()))
+  desk.change(:record(asked.left, asked.right, verdict, asked.occasion()))
   @requested = none
   @answered_number = desk.tray.comparisons.size
   @postponed.retain(other => other != asked)

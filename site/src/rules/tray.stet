@@ -49,8 +49,17 @@ pub type Tray {
     every j, other in @grades { i == j or unicode.trim(one) != unicode.trim(other) }
   }
   claim every id, _ in @unsettled { @pieces.has(id) }
+  claim every method { keeps_answers(old @comparisons, @comparisons) }
 
 pub Tray is Json
+
+// Whether every comparison is still in the log, with its pieces and its answer. It may have been
+// withdrawn or restored.
+pub spec fn keeps_answers(before: [Comparison], after: [Comparison]) -> Bool {
+  before.size <= after.size and every i, made in before {
+    after[i] == Comparison { ..made, is_withdrawn: after[i].is_withdrawn }
+  }
+}
 
 // The grader tells pieces apart by their labels, so "ba-1" and "BA-1" count as the same. This is
 // tested of every tray that's read, so each key is worked out just once.
@@ -132,11 +141,20 @@ pub fn Tray.delete_piece(edit self, id: PieceId) {
   @unsettled.retain((other, _) => other != id)
 }
 
-// Whether every comparison is still in the log, with its pieces and its answer. It may have been
-// withdrawn.
+// This is `keeps_answers`, but with no comparison restored.
 pub spec fn keeps_log(before: [Comparison], after: [Comparison]) -> Bool {
   before.size <= after.size and every i, made in before {
     after[i] == made or after[i] == Comparison { ..made, is_withdrawn: true }
+  }
+}
+
+// Whether one answer has been added, and has withdrawn just what it should. For a second look,
+// that's each answer for its pair that disagrees with it, and for any other it's nothing.
+pub spec fn overrules(before: [Comparison], after: [Comparison]) -> Bool {
+  after.size == before.size + 1 and every i, made in before {
+    latest = after[before.size]
+    after[i].is_withdrawn
+      == (made.is_withdrawn or (latest.occasion == :second_look and contradicts(made, latest)))
   }
 }
 
@@ -153,16 +171,7 @@ pub fn Tray.record(edit self, left: PieceId, right: PieceId, verdict: Verdict, o
     @comparisons[i] == made or (occasion == :second_look and made.is_between(left, right))
   }
 
-  // It withdraws all of those that disagree with it, and none that agrees.
-  claim if fails {
-    identical(self, old self)
-  } else {
-    every i, made in old @comparisons {
-      @comparisons[i].is_withdrawn
-        == (made.is_withdrawn
-          or (occasion == :second_look and contradicts(made, @comparisons[old @comparisons.size])))
-    }
-  }
+  claim if fails { identical(self, old self) } else { overrules(old @comparisons, @comparisons) }
 
   if left == right or not @pieces.has(left) or not @pieces.has(right) { fail Refusal.no_such_piece }
   latest = Comparison { number: @comparisons.size + 1, left, right, verdict, occasion }

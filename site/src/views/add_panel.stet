@@ -19,7 +19,7 @@ pub view AddPanel() {
       return
     }
 
-    desk.change(tray => for piece in pieces { tray.add_piece(piece) })
+    desk.change(:add_pieces(pieces))
     @draft = ""
     dialogs.close()
     toasts.show("Added {pieces.size.with_noun("piece", "pieces")}.", kind: :success)

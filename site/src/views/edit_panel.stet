@@ -28,7 +28,7 @@ pub view EditPanel(id: PieceId, saved: Piece) {
       is_away: @is_away,
     }
 
-    desk.change(tray => tray.describe_piece(id, edited)) catch :label_taken {
+    desk.change(:describe_piece(id, edited)) catch :label_taken {
       @problem = "Another piece is labeled {name}."
       return
     }
@@ -38,7 +38,7 @@ pub view EditPanel(id: PieceId, saved: Piece) {
 
   fn delete() {
     dialogs.close()
-    desk.change(tray => tray.delete_piece(id))
+    desk.change(:delete_piece(id))
   }
 
   <Panel title="Edit {saved.label}">

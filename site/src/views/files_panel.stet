@@ -56,7 +56,7 @@ action restore(file: File) {
 
   text = (await Files.read_text(file)) else ""
   if json.try_decode<Tray>(text) is some(backup) {
-    await replace_tray(backup, "Replace this tray with the backup?")
+    await offer_to_replace(backup, "Replace this tray with the backup?")
   } else {
     toasts.show("That isn't a backup from this page, so nothing has changed.", kind: :error)
   }
@@ -65,10 +65,10 @@ action restore(file: File) {
 action start_over() {
   skip if running
 
-  await replace_tray(desk.fresh_tray(), "Start this tray over?")
+  await offer_to_replace(desk.fresh_tray(), "Start this tray over?")
 }
 
-fn replace_tray(next: Tray, question: Str) {
+fn offer_to_replace(next: Tray, question: Str) {
   detail = "It has {desk.tray.pieces.size.with_noun("piece", "pieces")} and {desk.tray.comparisons.size.with_noun("comparison", "comparisons")}."
   if not await dialog.confirm(
     question,
@@ -79,7 +79,7 @@ fn replace_tray(next: Tray, question: Str) {
     return
   }
 
-  desk.change(it => it = next)
+  desk.replace_tray(next)
   sitting.start_afresh()
   dialogs.close()
 }

@@ -55,6 +55,14 @@ test "a backup is restored, and downloads again just as it was" {
   expect tab.downloads()[0].text() == backup
 }
 
+test "a restored backup doesn't list a piece for another look if it has a grade" {
+  tab = open_own_files()
+  listed = `"unsettled":[[5,{"grade":"Hazy"}],[6,{"grade":"Milky"}]]`
+  restore_from(tab, json.encode(rules.tray_with("5<1")).replace(`"unsettled":[]`, listed))
+  tab.click("Replace it")
+  expect tab.texts(css(".unsettled li")) == ["P6 was Milky"]
+}
+
 test "a file that isn't a backup changes nothing" {
   tab = open_own_files()
   restore_from(
