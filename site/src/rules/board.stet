@@ -1,4 +1,5 @@
 // Lays a tray's pieces out as the page shows them.
+import unicode
 import ./comparison { PieceId }
 import ./grading { Standing, standing_of }
 import ./piece { Piece }
@@ -23,6 +24,11 @@ spec fn Board.appearances(self, id: PieceId) -> Int {
     + @ungraded.count(card => card.id == id)
 }
 
+// Whether the card has its own piece's label, and says where that piece stands.
+spec fn is_faithful(survey: Survey, card: Card) -> Bool {
+  survey.tray.pieces.get(card.id) == card.piece and card.standing == standing_of(survey, card.id)
+}
+
 pub fn lay_out(survey: Survey) -> Board {
   // Each piece appears exactly once, and nothing else appears.
   claim every id: PieceId {
@@ -36,6 +42,15 @@ pub fn lay_out(survey: Survey) -> Board {
 
   claim every card in result.ungraded { standing_of(survey, card.id) is not :graded(_) }
   claim result.references.map(card => card?.id) == survey.tray.references
+
+  claim every column in result.columns {
+    every card in column { is_faithful(survey, card) }
+  }
+
+  claim every card in result.ungraded { is_faithful(survey, card) }
+  claim every place in result.references {
+    if place is some(card) { is_faithful(survey, card) }
+  }
 
   var board = Board {
     references: reference_cards(survey),
@@ -55,6 +70,12 @@ pub fn lay_out(survey: Survey) -> Board {
   board
 }
 
+// The harm that must never happen: one label is seen in two places.
+pub proof fn two_cards_never_share_a_label(survey: Survey, one: Card, other: Card) {
+  require is_faithful(survey, one) and is_faithful(survey, other) and one.id != other.id
+  claim unicode.name_key(one.piece.label) != unicode.name_key(other.piece.label)
+}
+
 fn Board.add(edit self, card: Card) {
   match card.standing {
     :reference(_) => {}
@@ -65,6 +86,10 @@ fn Board.add(edit self, card: Card) {
 
 fn reference_cards(survey: Survey) -> List<Card?> {
   claim result.map(card => card?.id) == survey.tray.references
+  claim every place in result {
+    if place is some(card) { is_faithful(survey, card) }
+  }
+
   claim every id: PieceId {
     result.count(card => card?.id == id) == if survey.tray.is_reference(id) { 1 } else { 0 }
   }
