@@ -1,6 +1,14 @@
+import json
 import test_tabs { BrowserTab, css, open_tab, role, wait }
+import ./desk { Shelf }
 import ./helpers { answer, column, news, open_on, prompt }
+import ./rules/comparison { Verdict }
+import ./rules/grading { standing_of }
 import ./rules/helpers as rules
+import ./rules/practice { practice_tray }
+import ./rules/survey { Survey }
+import ./rules/tray { Tray }
+import ./wording
 
 with test_tabs
 
@@ -113,11 +121,66 @@ test "she's told if an answer couldn't be saved" {
   expect tab.has_text(css("body"), "save")
 }
 
-test "whatever is clicked, the board shows no piece twice and loses none" {
+fn saved_tray(tab: BrowserTab, shelf: Shelf) -> Tray {
+  saved = if shelf == :own {
+    tab.stored(:unsent, "amber-own-tray")
+  } else {
+    tab.stored(:local, "amber-practice-tray")
+  }
+
+  text = saved else return if shelf == :own { Tray() } else { practice_tray() }
+  json.try_decode<Tray>(text) else panic("what's saved keeps a tray's rules")
+}
+
+fn answers_of(tray: Tray) -> List<(Int, Int, Verdict)> {
+  tray.comparisons.map(made => (made.left, made.right, made.verdict))
+}
+
+fn expect_board_to_show(tab: BrowserTab, tray: Tray) {
+  survey = Survey(tray)
+  for grade in 0..tray.grades.size {
+    graded = tray.pieces.keys().filter(id => standing_of(survey, id) == :graded(grade))
+    expect column(tab, grade) == graded.map(id => Text(tray.pieces[id].label))
+  }
+
+  expect tab.count(css(".ladder .label, .ungraded .label")) == tray.pieces.size
+}
+
+// The log may have been sorted, searched or paged, so each row is looked up by its number.
+fn expect_log_to_show(tab: BrowserTab, tray: Tray) {
+  expect tab.texts(css(".stats dd"))[0] == "{tray.comparisons.size}"
+  for row in tab.texts(css("tbody tr:has(.badge)")) {
+    number = (row.words().list()[0].to_int()) else panic("a row begins with its number")
+    made = tray.comparisons[number - 1]
+    expect row.contains(wording.judgment(tray, made))
+    expect row.contains("Withdrawn") == made.is_withdrawn
+  }
+}
+
+test "whatever is clicked, no answer is lost, and the board and the log show what's saved" {
   set_time_limit(240s)
   tab = open_tab("/")
-  for _ in 0..30 {
-    tab.run_random_steps(5)
+  var seen = Map.of(Shelf.all, shelf => (shelf, [saved_tray(tab, shelf)].list()))
+  for _ in 0..150 {
+    tab.run_random_steps(1)
+    for shelf, edit earlier in seen {
+      // Undo, Redo and starting over all lead to a tray that has been seen before.
+      (was, now) = (answers_of(earlier[earlier.size - 1]), saved_tray(tab, shelf))
+      expect earlier.has(now) or answers_of(now).starts_with(was)
+      earlier.push(now)
+    }
+
+    shown = saved_tray(
+      tab,
+      if tab.texts(css(".segmented [aria-pressed=true]")) == ["My tray"] {
+        :own
+      } else {
+        :practice
+      },
+    )
+    if tab.count(css(".log")) == 1 { expect_log_to_show(tab, shown) }
+    if tab.count(css(".ladder")) == 1 { expect_board_to_show(tab, shown) }
+
     labels = tab.texts(css(".ladder .label, .ungraded .label"))
     expect Set.of(labels).size == labels.size
     if tab.count(css(".ladder")) == 1 and tab.count(css(".progress")) == 1 {
