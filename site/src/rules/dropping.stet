@@ -20,6 +20,8 @@ pub fn judge_drop(survey: Survey, id: PieceId, grade: Int) -> Drop {
       and every found in findings { rules_out(survey, found.chain, found.slot, id, grade) }
   }
 
+  // Each of the piece's own comparisons that an objection rests on is shown.
+  claim if result is :opposed(findings) { covers(findings, objections(survey, id, grade)) }
   claim (result == :already_there) == (standing_of(survey, id) == :graded(grade))
 
   if survey.is_in_conflict(id) { return :in_conflict }
@@ -28,10 +30,17 @@ pub fn judge_drop(survey: Survey, id: PieceId, grade: Int) -> Drop {
   if standing_of(survey, id) == :graded(grade) { :already_there } else { :worth_testing }
 }
 
+spec fn covers(shown: [Finding], all: [Finding]) -> Bool {
+  every found in all {
+    any other in shown { own_comparison(other) == own_comparison(found) }
+  }
+}
+
 // One comparison can speak against several references, by way of the ladder. It's shown once, with
 // its shortest chain.
 fn without_echoes(findings: [Finding]) -> List<Finding> {
   claim result.is_empty() == findings.is_empty() and every found in result { findings.has(found) }
+  claim covers(result, findings)
 
   var kept = List<Finding>()
   for found in findings.sorted_by(found => found.chain.size) {

@@ -34,6 +34,13 @@ test "an objection can come by way of another piece, and goes when it's withdraw
   expect tab.is_visible("You expect it to be Cloudy. This will test that.")
 }
 
+test "every comparison that speaks against a drop is shown" {
+  tab = open_with("5<1 5<2 5<3 5<4")
+  drag(tab, "P5", lane(3))
+  expect evidence_in(tab, "dialog")
+    == ["P5 is clearer than P1", "P5 is clearer than P2", "P5 is clearer than P3"]
+}
+
 test "dragging a new piece gives it no grade, but the bench tests the hunch" {
   tab = open_with("1<2 2<3 3<4")
   drag(tab, "P8", lane(1))
