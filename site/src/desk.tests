@@ -347,3 +347,13 @@ test "Undo doesn't take back another tab's answer, even before this one has hear
   tab.reload()
   expect column(tab, 4) == ["P6"]
 }
+
+test "Undo is kept when another tab saves the other tray" {
+  tab = open_with("5<1")
+  answer(tab, "P1 is clearer")
+  other = open_tab("/")
+  other.click("My tray")
+  restore_backup(other)
+  wait(1s)
+  expect column(other, 1) == ["P5"] and tab.is_enabled("Undo")
+}

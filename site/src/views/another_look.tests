@@ -53,6 +53,15 @@ test "a circle stays until one of its answers changes" {
   expect tab.count(css(".conflict")) == 0 and column(tab, 0) == ["P5", "P7"]
 }
 
+test "two conflicts are both listed, and a piece's card shows only its own" {
+  tab = open_with("5<1 6<2 5>1 6>2")
+  first: List<Text> = ["P5 is clearer than P1", "P1 is clearer than P5"]
+  second: List<Text> = ["P6 is clearer than P2", "P2 is clearer than P6"]
+  expect evidence_in(tab, ".another-look") == first + second
+  tab.click("P6, In conflict")
+  expect evidence_in(tab, "dialog") == second
+}
+
 test "a second look can be called off" {
   tab = open_with("1<2 2<3 5<1 5>1")
   tab.click("Look again at #3")

@@ -1,4 +1,4 @@
-import test_tabs { css }
+import test_tabs { css, open_tab }
 import /site/src/helpers { answer, column, evidence_in, open_with, prompt, ungraded }
 
 with test_tabs
@@ -46,4 +46,13 @@ test "a piece that's away stays on the board, and the bench waits for it" {
   tab.click("Save")
   tab.click("Close")
   expect prompt(tab) == "Nothing more can be asked" and ungraded(tab) == ["P9"]
+}
+
+test "a practice piece keeps its picture when its card is edited" {
+  tab = open_tab("/")
+  tab.click("BA-41, Not placed")
+  tab.click("Edit")
+  tab.click("Save")
+  tab.click("Close")
+  expect tab.attribute(css("figure:first-child .stone > g"), "opacity") == "0.3"
 }

@@ -106,3 +106,13 @@ test "starting over asks first, and can be undone" {
   tab.click("Undo")
   expect column(tab, 0) == ["P5"]
 }
+
+test "a second look that was waiting doesn't carry over to the tray that replaces this one" {
+  tab = open_with("5<1 5>1")
+  tab.click("Look again at #1")
+  expect prompt(tab) == "Hold P5 beside P1"
+  tab.click("Download or start over")
+  tab.click("Start over")
+  tab.click("Replace it")
+  expect prompt(tab) == "Hold BA-41 beside BA-08"
+}

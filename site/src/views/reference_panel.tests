@@ -37,6 +37,13 @@ test "the forecast names a piece whose grade will change without a question" {
   expect column(tab, 2) == ["P2", "P5", "P6"]
 }
 
+test "the forecast names every piece whose grade will change" {
+  tab = open_with("{graded} 8>1 8<5 9=5")
+  tab.click("P2, the reference between Hazy and Cloudy")
+  pick(tab, "Replace it with", "P8")
+  expect tab.is_visible("What you've said already will change the grade of P5 and P9.")
+}
+
 test "a choice that isn't confirmed changes nothing" {
   tab = open_with(graded)
   tab.click("P2, the reference between Hazy and Cloudy")
