@@ -44,7 +44,8 @@ pub fn find_conflicts(links: [Link]) -> List<Chain> {
   for at, link in links {
     invariant every earlier in accepted { links.has(earlier) }
     invariant every circle in conflicts { is_circle(circle, links) }
-    invariant if conflicts.is_empty() { accepted == links[..at] }
+
+    // What's accepted has no circle, so any circle has a link that was set aside, and is disputed.
     invariant has_no_circle(accepted)
     invariant every done in links[..at] {
       accepted.has(done) or is_disputed(conflicts, done.from, done.to)

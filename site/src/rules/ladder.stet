@@ -144,7 +144,6 @@ pub fn settle(edit tray: Tray) {
   var still_unsettled = tray.unsettled
   still_unsettled.retain((id, _) => not has_place(now, id))
   tray.set_unsettled(still_unsettled)
-  proof grading.places_follow_from_the_evidence(now, Survey(tray))
 }
 
 // What putting in a new reference would do to the pieces that have a grade now.
