@@ -30,9 +30,15 @@ pub fn judge_drop(survey: Survey, id: PieceId, grade: Int) -> Drop {
   if standing_of(survey, id) == :graded(grade) { :already_there } else { :worth_testing }
 }
 
+// The piece is at the cloudy end of a chain that puts it beyond a reference, or else the clear end.
+spec fn rests_on(found: Finding) -> Int? {
+  if found.chain.is_empty() { return none }
+  found.chain[if found.is_beyond { found.chain.size - 1 } else { 0 }].comparison.number
+}
+
 spec fn covers(shown: [Finding], all: [Finding]) -> Bool {
   every found in all {
-    any other in shown { own_comparison(other) == own_comparison(found) }
+    any other in shown { rests_on(other) == rests_on(found) }
   }
 }
 

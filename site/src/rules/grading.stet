@@ -154,6 +154,13 @@ pub fn objections(survey: Survey, id: PieceId, grade: Int) -> List<Finding> {
   }
 
   claim result.is_empty() == is_unopposed(survey, id, grade)
+  claim every slot in 0..survey.tray.references.size {
+    every chain: Chain {
+      if rules_out(survey, chain, slot, id, grade) {
+        any found in result { found.slot == slot }
+      }
+    }
+  }
 
   var found = List<Finding>()
   for slot in 0..survey.tray.references.size {

@@ -84,6 +84,8 @@ pub fn Tray.new() -> Tray {
 pub fn Tray.is_reference(self, id: PieceId) -> Bool { @references.has(some(id)) }
 
 pub fn Tray.has_grade(self, name: Str) -> Bool {
+  claim result == any known in @grades { unicode.trim(known) == unicode.trim(name) }
+
   @grades.any(known => unicode.trim(known) == unicode.trim(name))
 }
 
