@@ -32,27 +32,58 @@ These are proved of the code in site/src/rules, for every tray.
 - **A piece has a grade only when recorded comparisons place it between that grade's references,**
   directly or by a chain through other pieces. It does get the grade then, unless it's in a conflict
   or the comparisons also put it on the wrong side of another reference. So if every answer is right,
-  every grade is (grading.stet).
+  every grade is. A range such as "Hazy to Milky" is just the grades left open (grading.stet).
+- **The evidence for a piece's card and the spreadsheet is real.** It's a chain of comparisons that
+  still count, from the nearest reference on each side that has one (grading.stet).
 - **Conflicts are real, and are noticed.** Each one that's reported has an answer that must be wrong.
-  If none is reported, no answers go round in a circle (conflicts.stet).
+  Every circle of answers has a pair that's in a reported conflict, so the comparisons that still
+  count have no circle. Just the pairs and the pieces in the reported conflicts are held back, and if
+  every answer is right, none is (conflicts.stet, survey.stet).
+- **A second look withdraws the answers for its pair that disagree with it,** and no others. No other
+  answer withdraws anything (tray.stet, changes.stet).
 - **A drop is opposed exactly when comparisons speak against it,** and what's offered as the reason is
-  a real chain of them. A piece that's in a conflict is refused for that instead (dropping.stet).
-- **Replacing a reference keeps every comparison** and every piece, as does any other change to the
-  ladder. Recording an answer never removes or rewrites an earlier one, though a second look may mark
-  it withdrawn (tray.stet, ladder.stet).
-- **Each piece appears exactly once on the board,** and is in a column only if that's its grade
-  (board.stet).
+  real chains of them. For each reference that rules the grade out, a comparison of the piece that
+  leads to it is among them. A piece that's in a conflict is refused for that instead (dropping.stet).
+- **Replacing a reference puts the new one in, and keeps every comparison** and every piece. So it is
+  with a swap, a split, a merge or a new name. The pieces that such a change leaves without a place
+  are listed with the place that they had, until they have one again or are deleted. The forecast is
+  what then happens to the pieces that had a grade (ladder.stet, changes.stet).
+- **Each two neighboring references are checked.** They count as in order just when comparisons show
+  it, and are otherwise reported if comparisons show the opposite or a tie (ladder.stet).
+- **No change to a tray removes a comparison or rewrites its answer,** though it may withdraw or
+  restore one. None removes a piece, apart from deleting that piece (changes.stet).
+- **Each piece appears exactly once on the board,** with its own label, and is in a column only if
+  that's its grade (board.stet).
+- **No two pieces share a label, and no two grades a name,** and only a piece that exists is listed
+  for another look (tray.stet).
 
-The proofs say nothing about a call that panics or never ends.
+This is proved of the whole page, by the claims at the top of site/src/app.stet. It relies on Stet's
+model of a page, which is experimental.
+
+- **Only Undo, Redo, starting over and restoring a backup can remove a comparison.** Any other save
+  keeps all the comparisons of the tray that it has just read. Only the toolbar and the keyboard's
+  handler call Undo and Redo, and a tray is replaced only after a yes.
+
+The proofs say nothing about a call that panics or never ends. Nor do they cover the browser's storage,
+where two tabs that save within a few milliseconds of each other can lose one change.
+
+This is checked at run time:
+
+- A backup or a saved tray is tested against the rules of `Tray` as it's read, since it may have been
+  edited. Those include the distinct labels and names. A backup that breaks one is refused.
 
 These are only tested:
 
-- All that the page draws and does: that it shows the board, the chains and the conflicts that the
-  rules give it, and dragging, keys, Undo, saving, two tabs at once, and the files.
+- All that the page draws and writes: that it shows the board, the log, the chains and the conflicts
+  that the rules give it, and that each control asks for the right change. Whole sittings are compared
+  with a plain model, and random clicks with what's saved.
+- Dragging, keys, what Undo and Redo bring back, reading and saving the right tray, two tabs at once,
+  and the files.
+- That adding, editing or deleting a piece from the page takes effect.
 - Which questions are asked, that they run out, and that repeats are slipped in and counted.
-- Which pieces and pairs a conflict holds back, and that a second look overrules the earlier answers.
-- The list of what a new reference unsettles. Choosing the pieces for it is proved, but keeping it up
-  to date isn't, and nor is the forecast or the check of the ladder's order.
+- Which circles are chosen as the conflicts: that one slip makes one, and that it lists no needless
+  answer.
+- Mending a tray that an earlier version saved with a label or a name used twice.
 
 The largest tray that's tested has 500 pieces. There, an answer took about a quarter of a second.
 
@@ -63,12 +94,16 @@ The largest tray that's tested has 500 pieces. There, an answer took about a qua
   A clearer than C is a conflict.
 - The first and last grades have only one reference each. A ladder has from two to seven grades.
 - A piece in a conflict has no grade until a second look or a withdrawal settles it. No comparison of
-  a pair in a conflict counts as evidence for any other piece.
+  a pair in a conflict counts as evidence for any other piece. A circle that shares a pair with a
+  listed conflict isn't always listed too, and then its other pieces can keep their grades.
 - A repeat comes after five other answers, once the piece in hand is finished, with its sides swapped.
 - The order of the pieces within a column means nothing, and can't be changed.
 - A piece that has been compared can't be deleted, since other grades may rest on it. Mark it as away,
-  and the page stops asking about it. Only Undo, starting over and restoring a backup remove
-  comparisons. Undo is forgotten at a reload, at a switch of trays, or when another tab saves the tray.
+  and the page stops asking about it. Undo is forgotten at a reload, at a switch of trays, or when
+  another tab saves the tray.
+- Labels that differ only in case count as the same, but grades' names don't. An earlier version would
+  restore a backup that repeated either. If the browser still holds such a tray, it opens with
+  "(duplicate)" after each repeat. If a saved tray can't be read at all, the page starts afresh.
 - A real piece has no photograph. It's an outline on the bench, and is drawn to match its grade on the
   board.
 
@@ -76,7 +111,7 @@ The largest tray that's tested has 500 pieces. There, an answer took about a qua
 
 | In site/src | |
 |-|-|
-| rules/ | Types and plain functions, with the claims. Read comparison, chains, conflicts, survey and grading, in that order |
+| rules/ | Types and plain functions, with the claims. Read comparison, chains, conflicts, survey and grading, in that order. changes has all that can be done to a tray |
 | desk.stet | The saved trays, Undo, and what's derived from them |
 | sitting.stet | Which question is on the bench |
 | views/ | Each part of the page, with its styles and its tests |
