@@ -1,6 +1,16 @@
 import ./helpers { tray_with }
+import ./ladder
 
-test "a sound tray is read as it is" (tray: Tray) { expect read_saved(json.encode(tray)) == tray }
+test "a sound tray is read as it is, whatever its labels" (pieces: List<Piece>) {
+  var tray = tray_with("5<1 6>4 7=2")
+  for piece in pieces {
+    if tray.find_label(piece.label) is none { tray.add_piece(piece) }
+  }
+
+  tray.set_withdrawn(2, true)
+  ladder.apply(edit tray, :set_reference(0, 9))
+  expect read_saved(json.encode(tray)) == tray
+}
 
 test "an ambiguous tray keeps every piece and comparison, and its repeated names are marked" {
   sound = tray_with("5<1 6>4")
