@@ -121,6 +121,17 @@ test "she's told if an answer couldn't be saved" {
   expect tab.has_text(css("body"), "save")
 }
 
+test "she's still told after she has dismissed the notice, and is asked before she leaves" {
+  tab = open_tab("/")
+  tab.set_storage_full(true)
+  answer(tab, "They look the same")
+  tab.click("Dismiss")
+  answer(tab, "They look the same")
+  expect tab.has_text(css("body"), "save")
+  tab.reload()
+  expect tab.browser_messages() == ["Leave site?"]
+}
+
 fn saved_tray(tab: BrowserTab, shelf: Shelf) -> Tray {
   saved = if shelf == :own {
     tab.stored(:unsent, "amber-own-tray")
