@@ -1,4 +1,5 @@
 import json
+import random
 import test_tabs { BrowserTab, css, open_tab, role, wait }
 import ./desk { Shelf }
 import ./helpers { answer, column, news, open_on, prompt }
@@ -141,6 +142,44 @@ fn saved_tray(tab: BrowserTab, shelf: Shelf) -> Tray {
 
   text = saved else return if shelf == :own { Tray() } else { practice_tray() }
   json.try_decode<Tray>(text) else panic("what's saved keeps a tray's rules")
+}
+
+type Event = change | undo | switch_trays | fill_storage | free_storage | dismiss_notice
+
+// Each run takes a second or two, so there are a few seeds in place of generated inputs.
+test "whenever either tray has work that a reload would lose, the page says so" {
+  set_time_limit(120s)
+  var dice = random.new(each(1, 2, 3, 4, 5, 6))
+  events = List.filled_by(24, _ => Event.all[dice.below(Event.all.size)])
+  tab = open_tab("/")
+  var shelf = Shelf.practice
+  var first_grade = Map.of(Shelf.all, each_shelf => (each_shelf, Text("Clear")))
+  var has_been_full = false, is_warned = false
+  for at, event in events {
+    match event {
+      :change => {
+        tab.click(css("[data-grade='0'] h2 button"))
+        tab.type("Rename it", "Grade {at}")
+        tab.click("Rename")
+      }
+      :undo => if tab.is_enabled("Undo") { tab.click("Undo") }
+      :switch_trays => {
+        shelf = if shelf == :own { :practice } else { :own }
+        tab.click(if shelf == :own { "My tray" } else { "Practice tray" })
+      }
+      :fill_storage | :free_storage => tab.set_storage_full(event == :fill_storage)
+      :dismiss_notice => if tab.has_text(css("body"), "Dismiss") { tab.click("Dismiss") }
+    }
+
+    first_grade[shelf] = tab.texts(css(".grade h2 button"))[0]
+    has_been_full = has_been_full or event == :fill_storage
+    is_at_risk = first_grade.any((held, name) => saved_tray(tab, held).grades[0] != name)
+    is_warned = tab.has_text(css("body"), "couldn't be saved")
+    expect (is_warned or not is_at_risk) and (has_been_full or not is_warned)
+  }
+
+  tab.reload()
+  expect tab.browser_messages().has("Leave site?") == is_warned
 }
 
 fn answers_of(tray: Tray) -> List<(Int, Int, Verdict)> {
