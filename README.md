@@ -23,7 +23,8 @@ to **My tray**, list your pieces, and choose a reference for each line between t
 - **Needs another look** lists conflicts, references that are out of order, and the pieces that a
   change to the ladder has left without a grade.
 
-Each tray is saved in the browser. You can download the grades as CSV, and your own tray as a backup.
+Each tray is saved in the browser. If it can't be, the page says so until it has been, and asks before
+you leave. You can download the grades as CSV, and your own tray as a backup.
 
 ## The rules, and what's proved
 

@@ -45,6 +45,15 @@ view Page() {
         "The tray that this browser saved can't be read, so you're looking at an empty one."
       </p>
     }
+    if desk.unsaved is some(shelf) {
+      <p class="alert danger" role="alert">
+        if shelf == :own {
+          "The latest changes to your own tray couldn't be saved. Download a backup before you leave."
+        } else {
+          "The latest changes to the practice tray couldn't be saved."
+        }
+      </p>
+    }
     <main>
       <div class="side">
         <Bench/>

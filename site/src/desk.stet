@@ -1,4 +1,5 @@
 // The tray that's on the desk, and all that follows from it.
+import router
 import storage
 import extra/undo
 import ./rules/board { lay_out }
@@ -42,6 +43,21 @@ pub live board = lay_out(@survey)
 pub live wrong_gaps = ladder.gaps(@survey).filter(gap => gap.order is :wrong(_))
 pub live can_undo = @history.can_undo()
 pub live can_redo = @history.can_redo()
+
+// A tray whose latest changes are only in this tab, because the browser wouldn't store them.
+pub live unsaved: Shelf? = if @saved_own.has_failed {
+  :own
+} else if @saved_practice.has_failed {
+  :practice
+} else {
+  none
+}
+
+task guard_unsaved_work {
+  run while @unsaved is not none
+
+  await router.ask_before_leaving("Leave, and lose the changes that couldn't be saved?")
+}
 
 pub fn label(id: PieceId) -> Text { @tray.pieces.get(id)?.label else "" }
 
