@@ -2,7 +2,7 @@
 import json
 import random
 import test_tabs { BrowserTab, css, open_tab, wait }
-import ./helpers { answer, column, news, open_with, pick, ungraded }
+import ./helpers { answer, column, news, open_with, pick, prompt, ungraded }
 import ./rules/comparison { Verdict }
 import ./rules/helpers as rules
 
@@ -356,4 +356,16 @@ test "Undo is kept when another tab saves the other tray" {
   restore_backup(other)
   wait(1s)
   expect column(other, 1) == ["P5"] and tab.is_enabled("Undo")
+}
+
+// Saves a tray as another tab would while this one is frozen, so that this one doesn't hear of it.
+fn save_unheard(tab: BrowserTab, text: Str) {
+  tab.store(:local, "amber-practice-tray", text, is_heard: false)
+}
+
+test "an answer isn't recorded for other pieces than the two that the bench named" {
+  tab = open_with("1<2 2<3 3<4")
+  save_unheard(tab, json.encode(rules.tray_with("1<2 2<3 3<4")).replace("P", "Q"))
+  answer(tab, "P5 is clearer")
+  expect news(tab).is_empty() and prompt(tab) == "Hold Q5 beside Q3"
 }
