@@ -369,3 +369,38 @@ test "an answer isn't recorded for other pieces than the two that the bench name
   answer(tab, "P5 is clearer")
   expect news(tab).is_empty() and prompt(tab) == "Hold Q5 beside Q3"
 }
+
+// Each has the clicks that lead up to a change, and then the one that makes it.
+const ways_to_change: List<List<Text>> = [
+  ["They look the same"],
+  ["Withdraw #2"],
+  ["Comparisons", "Withdraw #1"],
+  ["Swap P2 and P3"],
+  ["Hazy", "Merge Cloudy into Hazy"],
+  ["P1, the reference between Clear and Hazy", "Leave this place empty"],
+  ["P9, Not placed", "Edit", "Delete"],
+  ["P9, Not placed", "Edit", "It's away, so don't ask about it", "Save"],
+]
+
+test "a tab that's behind changes no piece or grade that it didn't show, and says so" {
+  set_time_limit(120s)
+  tab = open_with("5<1 3<2")
+  clicks = each(ways_to_change)
+  for target in clicks[..clicks.size - 1] { tab.click(target) }
+  other = json.encode(rules.tray_with("6>4 3<2")).replace("P", "Q").replace("Hazy", "Flom")
+  save_unheard(tab, other)
+  tab.click(clicks[clicks.size - 1])
+  expect tab.stored(:local, "amber-practice-tray") == other
+  expect tab.has_text(css("body"), "Another tab") and not tab.has_text(css("body"), "is withdrawn")
+}
+
+test "a tab that's behind downloads the newest tray, and says how much starting over would lose" {
+  tab = open_with("")
+  save_unheard(tab, json.encode(rules.tray_with("5<1 6<1")))
+  tab.click("Download or start over")
+  tab.click("Download the grades")
+  expect tab.downloads()[0].text().contains("#2 P6 is clearer than P1")
+  save_unheard(tab, json.encode(rules.tray_with("5<1 6<1 7<1")))
+  tab.click("Start over")
+  expect tab.is_visible("It has 9 pieces and 3 comparisons.")
+}
