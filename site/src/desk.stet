@@ -2,6 +2,7 @@
 import router
 import storage
 import extra/undo
+import widgets/toasts
 import ./rules/board { lay_out }
 import ./rules/changes { Change }
 import ./rules/comparison { PieceId }
@@ -65,13 +66,24 @@ pub fn fresh_tray() -> Tray {
   if @shelf == :own { Tray() } else { fresh_practice_tray }
 }
 
-// Makes a change as one step that can be undone. If it's refused, the tray stays as it was.
-pub fn change(wanted: Change) fails Refusal { save_change(changes.changed(newest_tray(), wanted)) }
+// Makes a change as one step that can be undone. If it's refused, the tray stays as it was. It's
+// false if this tab had missed another's save, as a frozen one does, and so she must choose again.
+pub fn change(wanted: Change) -> ignorable Bool fails Refusal {
+  seen = copy @tray
+  newest = newest_tray()
+  if not changes.is_as_meant(wanted, seen, newest) {
+    toasts.show("Another tab had changed this tray, so that wasn't done.", kind: :warning)
+    return false
+  }
+
+  save_change(changes.changed(newest, wanted))
+  true
+}
 
 // This is apart from `step_to` so that the claims in app.stet can tell it from a replacement.
 fn save_change(next: Tray) { step_to(next) }
 
-pub fn set_withdrawn(number: Int, is_withdrawn: Bool) {
+pub fn set_withdrawn(number: Int, is_withdrawn: Bool) -> ignorable Bool {
   change(:set_withdrawn(number, is_withdrawn))
 }
 
@@ -109,7 +121,7 @@ fn read_again() {
   if @shelf == :own { @saved_own.read_again() } else { @saved_practice.read_again() }
 }
 
-fn newest_tray() -> Tray {
+pub fn newest_tray() -> Tray {
   read_again()
   copy @tray
 }

@@ -59,7 +59,7 @@ pub action answer(verdict: Verdict) {
   skip if running
 
   asked = copy @question else return
-  desk.change(:record(asked.left, asked.right, verdict, asked.occasion()))
+  if not desk.change(:record(asked.left, asked.right, verdict, asked.occasion())) { return }
   @requested = none
   @answered_number = desk.tray.comparisons.size
   @postponed.retain(other => other != asked)

@@ -76,6 +76,13 @@ pub fn changed(before: Tray, change: Change) -> Tray {
   tray
 }
 
+// A change names things by number, so one that she chose while looking at `seen` may mean something
+// else in a newer tray. An answer still stands if its two pieces are the ones that she held.
+pub fn is_as_meant(change: Change, seen: Tray, newest: Tray) -> Bool {
+  :record(left, right, _, _) = change else return seen == newest
+  [left, right].all(id => seen.pieces.get(id)?.label == newest.pieces.get(id)?.label)
+}
+
 // What the page forecasts for a new reference is what it then does, and each piece that was said to
 // need another look is listed for one.
 pub proof fn the_forecast_is_kept(before: Tray, slot: Int, reference: PieceId, after: Tray) {

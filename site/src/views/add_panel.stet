@@ -19,7 +19,7 @@ pub view AddPanel() {
       return
     }
 
-    desk.change(:add_pieces(pieces))
+    if not desk.change(:add_pieces(pieces)) { return }
     @draft = ""
     dialogs.close()
     toasts.show("Added {pieces.size.with_noun("piece", "pieces")}.", kind: :success)

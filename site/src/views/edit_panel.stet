@@ -28,12 +28,12 @@ pub view EditPanel(id: PieceId, saved: Piece) {
       is_away: @is_away,
     }
 
-    desk.change(:describe_piece(id, edited)) catch :label_taken {
+    is_saved = desk.change(:describe_piece(id, edited)) catch :label_taken {
       @problem = "Another piece is labeled {name}."
       return
     }
 
-    dialogs.open(:piece(id))
+    if is_saved { dialogs.open(:piece(id)) }
   }
 
   fn delete() {

@@ -51,7 +51,7 @@ view EvidenceRow(link: Link, on.look_again) {
 
 // The row vanishes, so a toast says where the comparison has gone.
 fn withdraw(number: Int) {
-  desk.set_withdrawn(number, true)
+  if not desk.set_withdrawn(number, true) { return }
   toasts.show("#{number} is withdrawn. You can restore it under Comparisons.")
 }
 

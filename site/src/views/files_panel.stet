@@ -7,6 +7,7 @@ import widgets/toasts
 import /site/src/desk
 import /site/src/dialogs
 import /site/src/report
+import /site/src/rules/survey { Survey }
 import /site/src/rules/tray { Tray }
 import /site/src/sitting
 import ./panel { Panel }
@@ -16,16 +17,12 @@ pub view FilesPanel() {
     <p class="muted">"The tray is saved as you go, but only in this browser."</p>
     <div class="choice">
       <p>"Each piece with its grade, and the comparisons that it rests on."</p>
-      <button on.click={Files.download(File([report.grades_csv(desk.survey)], "amber-grades.csv"))}>
-        "Download the grades"
-      </button>
+      <button on.click={download_grades()}>"Download the grades"</button>
     </div>
     if desk.shelf == :own {
       <div class="choice">
         <p>"The whole tray, to keep safe or to move to another computer."</p>
-        <button on.click={Files.download(File([json.encode(desk.tray)], "amber-tray.json"))}>
-          "Download a backup"
-        </button>
+        <button on.click={download_backup()}>"Download a backup"</button>
       </div>
       <div class="choice">
         <p>"A backup takes the place of this tray."</p>
@@ -51,6 +48,14 @@ pub view FilesPanel() {
   </Panel>
 }
 
+fn download_grades() {
+  Files.download(File([report.grades_csv(Survey(desk.newest_tray()))], "amber-grades.csv"))
+}
+
+fn download_backup() {
+  Files.download(File([json.encode(desk.newest_tray())], "amber-tray.json"))
+}
+
 action restore(file: File) {
   skip if running
 
@@ -69,7 +74,8 @@ action start_over() {
 }
 
 fn offer_to_replace(next: Tray, question: Str) {
-  detail = "It has {desk.tray.pieces.size.with_noun("piece", "pieces")} and {desk.tray.comparisons.size.with_noun("comparison", "comparisons")}."
+  doomed = desk.newest_tray()
+  detail = "It has {doomed.pieces.size.with_noun("piece", "pieces")} and {doomed.comparisons.size.with_noun("comparison", "comparisons")}."
   if not await dialog.confirm(
     question,
     detail: detail,
