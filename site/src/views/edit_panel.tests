@@ -1,4 +1,4 @@
-import test_tabs { css, open_tab }
+import test_tabs { BrowserTab, css, open_tab, wait }
 import /site/src/helpers { answer, column, evidence_in, open_with, prompt, ungraded }
 
 with test_tabs
@@ -55,4 +55,21 @@ test "a practice piece keeps its picture when its card is edited" {
   tab.click("Save")
   tab.click("Close")
   expect tab.attribute(css("figure:first-child .stone > g"), "opacity") == "0.3"
+}
+
+fn start_editing(tab: BrowserTab) {
+  tab.click(css("[data-grade='0'] .tile"))
+  tab.click("Edit")
+}
+
+test "marking a piece as away doesn't erase a note that another tab has written meanwhile" {
+  (tab, other) = (open_with("5<1"), open_tab("/"))
+  start_editing(tab)
+  start_editing(other)
+  other.type("Note", "From Nida")
+  other.click("Save")
+  wait(1s)
+  tab.click("It's away, so don't ask about it")
+  tab.click("Save")
+  expect tab.texts(css("dialog .summary .muted")) == ["From Nida"]
 }
