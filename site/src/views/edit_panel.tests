@@ -73,3 +73,42 @@ test "marking a piece as away doesn't erase a note that another tab has written 
   tab.click("Save")
   expect tab.texts(css("dialog .summary .muted")) == ["From Nida"]
 }
+
+type Field = label | note | tint | is_away
+
+fn fill_in(tab: BrowserTab, field: Field) {
+  match field {
+    :label => tab.type("Label", "Drop")
+    :note => tab.type("Note", "From Nida")
+    :tint => tab.type(css("dialog select"), "cherry")
+    :is_away => tab.click("It's away, so don't ask about it")
+  }
+}
+
+fn is_filled_in(tab: BrowserTab, field: Field) -> Bool {
+  match field {
+    :label => tab.value("Label") == "Drop"
+    :note => tab.value("Note") == "From Nida"
+    :tint => tab.value(css("dialog select")) == "cherry"
+    :is_away => tab.is_checked("It's away, so don't ask about it")
+  }
+}
+
+test "when two tabs edit different parts of one card, both edits are kept, and no more" {
+  (mine, theirs) = (each(Field.all), each(Field.all))
+  if mine == theirs { return }
+  (tab, other) = (open_with("5<1"), open_tab("/"))
+  for (editor, field) in [(tab, mine), (other, theirs)] {
+    start_editing(editor)
+    fill_in(editor, field)
+  }
+
+  other.click("Save")
+  wait(1s)
+  tab.click("Save")
+  tab.reload()
+  start_editing(tab)
+  for field in Field.all {
+    expect is_filled_in(tab, field) == (field == mine or field == theirs)
+  }
+}
