@@ -41,17 +41,17 @@ pub view AddPanel() {
           "One piece to a line. A note can follow a comma, or paste two columns from a spreadsheet."
         </small>
       </label>
-      <TintField tint={edit @draft_tint}/>
+      <TintField tint={@draft_tint} on.pick={@draft_tint = value}/>
       if @problem is some(found) { <p class="alert danger" role="alert">{explain(found)}</p> }
       <footer><button class="primary">"Add to the tray"</button></footer>
     </form>
   </Panel>
 }
 
-pub view TintField(edit tint: Tint) {
+pub view TintField(tint: Tint, on.pick: Tint) {
   <label>
     "Color of the sketch"
-    <select value={edit @tint}>
+    <select value={tint} on.change={on.pick(value)}>
       for choice in Tint.all { <option value={choice.name}>{choice.label}</option> }
     </select>
   </label>

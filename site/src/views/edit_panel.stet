@@ -3,19 +3,19 @@ import unicode
 import /site/src/desk
 import /site/src/dialogs
 import /site/src/rules/comparison { PieceId }
-import /site/src/rules/piece { Name, Piece }
+import /site/src/rules/piece { Name, Piece, Tint }
 import ./add_panel { TintField }
 import ./panel { Panel }
 
+// A field that she hasn't touched is none, and follows what's saved, which another tab may change.
+data Edits { label: Text? = none, note: Text? = none, tint: Tint? = none, is_away: Bool? = none }
+
 pub view EditPanel(id: PieceId, saved: Piece) {
-  var label: Text = saved.label
-  var note = saved.note
-  var tint = saved.tint
-  var is_away = saved.is_away
+  var edits = Edits {}
   var problem = ""
 
   fn save() {
-    name = Name.of(unicode.trim(@label)) else {
+    name = Name.of(unicode.trim(@edits.label else saved.label)) else {
       @problem = "A piece needs a label."
       return
     }
@@ -23,9 +23,9 @@ pub view EditPanel(id: PieceId, saved: Piece) {
     edited = Piece {
       ..saved,
       label: name,
-      note: unicode.trim(@note),
-      tint: @tint,
-      is_away: @is_away,
+      note: unicode.trim(@edits.note else saved.note),
+      tint: @edits.tint else saved.tint,
+      is_away: @edits.is_away else saved.is_away,
     }
 
     is_saved = desk.change(:describe_piece(id, edited)) catch :label_taken {
@@ -43,11 +43,20 @@ pub view EditPanel(id: PieceId, saved: Piece) {
 
   <Panel title="Edit {saved.label}">
     <form on.submit={save()} on.input={@problem = ""}>
-      <label>"Label" <input value={edit @label}/></label>
-      <label>"Note" <input value={edit @note}/></label>
-      <TintField tint={edit @tint}/>
       <label>
-        <input type="checkbox" checked={edit @is_away}/>"It's away, so don't ask about it"
+        "Label" <input value={@edits.label else saved.label} on.input={@edits.label = value}/>
+      </label>
+      <label>
+        "Note" <input value={@edits.note else saved.note} on.input={@edits.note = value}/>
+      </label>
+      <TintField tint={@edits.tint else saved.tint} on.pick={@edits.tint = value}/>
+      <label>
+        <input
+          type="checkbox"
+          checked={@edits.is_away else saved.is_away}
+          on.change={@edits.is_away = checked}
+        />
+        "It's away, so don't ask about it"
       </label>
       if not @problem.is_empty() { <p class="alert danger" role="alert">{@problem}</p> }
       <footer>

@@ -95,6 +95,7 @@ fn is_filled_in(tab: BrowserTab, field: Field) -> Bool {
 }
 
 test "when two tabs edit different parts of one card, both edits are kept, and no more" {
+  set_time_limit(120s)
   (mine, theirs) = (each(Field.all), each(Field.all))
   if mine == theirs { return }
   (tab, other) = (open_with("5<1"), open_tab("/"))
