@@ -56,3 +56,14 @@ test "a saved tray that can't be read is reported" {
   tab.reload()
   expect tab.has_text(css(".app > .alert"), "can't be read")
 }
+
+test "she's asked before a reload loses a list that she hasn't added yet" {
+  tab = open_own_tray()
+  add(tab, "A")
+  tab.reload()
+  expect tab.browser_messages().is_empty()
+  tab.click("Add pieces")
+  tab.type("Labels", "B\nC")
+  tab.reload()
+  expect tab.browser_messages() == ["Leave site?"]
+}

@@ -113,3 +113,12 @@ test "when two tabs edit different parts of one card, both edits are kept, and n
     expect is_filled_in(tab, field) == (field == mine or field == theirs)
   }
 }
+
+test "a stray Escape doesn't lose a note" {
+  tab = open_with("5<1")
+  start_editing(tab)
+  tab.type("Note", "From Nida")
+  tab.press("escape")
+  tab.click("Keep editing")
+  expect tab.value("Note") == "From Nida"
+}
