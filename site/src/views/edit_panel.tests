@@ -122,3 +122,20 @@ test "a stray Escape doesn't lose a note" {
   tab.click("Keep editing")
   expect tab.value("Note") == "From Nida"
 }
+
+test "however she leaves a card, she's asked first if she has changed any field, and only then" {
+  tab = open_with("5<1")
+  start_editing(tab)
+  changed = each([none] + Field.all.map(field => some(field)))
+  if changed is some(field) { fill_in(tab, field) }
+  match each("Close", "escape", "reload") {
+    "Close" => tab.click("Close")
+    "escape" => tab.press("escape")
+    else => tab.reload()
+  }
+
+  is_asked = tab.is_visible("Discard") or tab.browser_messages().has("Leave site?")
+  expect is_asked == (changed is not none)
+  if tab.is_visible("Discard") { tab.click("Discard") }
+  expect tab.count(css("dialog")) == 0 and tab.is_disabled("Undo")
+}
