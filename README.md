@@ -102,6 +102,8 @@ The largest tray that's tested has 500 pieces. There, an answer took about a qua
 - A piece that has been compared can't be deleted, since other grades may rest on it. Mark it as away,
   and the page stops asking about it. Undo is forgotten at a reload, at a switch of trays, or when
   another tab saves the tray.
+- You're asked before you lose edits to a piece's card, or a list that you haven't added. A grade's new
+  name is just dropped if you close its dialog.
 - A tab that has missed another's save, as a frozen one does, catches up at its next change, and asks
   you to make that again. An answer is kept, if its two pieces still have the labels that you saw.
 - Labels that differ only in case count as the same, but grades' names don't. An earlier version would

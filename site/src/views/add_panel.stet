@@ -1,4 +1,5 @@
 // Adds pieces to the tray, one or many at a time.
+import router
 import widgets/toasts
 import /site/src/desk
 import /site/src/dialogs
@@ -9,6 +10,12 @@ import ./panel { Panel }
 // These outlast the dialog, so that a stray click outside it doesn't lose a long list.
 var draft = ""
 var draft_tint = Tint.honey
+
+task guard_draft {
+  run while not @draft.is_blank()
+
+  await router.ask_before_leaving("Leave, and lose the list that you haven't added?")
+}
 
 pub view AddPanel() {
   var problem: Problem? = none

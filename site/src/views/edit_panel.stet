@@ -41,7 +41,7 @@ pub view EditPanel(id: PieceId, saved: Piece) {
     desk.change(:delete_piece(id))
   }
 
-  <Panel title="Edit {saved.label}">
+  <Panel title="Edit {saved.label}" has_edits={@edits != Edits {}}>
     <form on.submit={save()} on.input={@problem = ""}>
       <label>
         "Label" <input value={@edits.label else saved.label} on.input={@edits.label = value}/>
