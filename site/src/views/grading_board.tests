@@ -41,6 +41,17 @@ test "every comparison that speaks against a drop is shown" {
     == ["P5 is clearer than P1", "P5 is clearer than P2", "P5 is clearer than P3"]
 }
 
+test "so is each of several that lead to the same reference, but not one that only leads back" {
+  tab = open_with("6<1 5<1 1>5 5<6 5=7")
+  drag(tab, "P5", lane(2))
+  expect evidence_in(tab, "dialog") == [
+    "P5 is clearer than P1",
+    "P5 is clearer than P1",
+    "P5 is clearer than P6",
+    "P6 is clearer than P1",
+  ]
+}
+
 test "dragging a new piece gives it no grade, but the bench tests the hunch" {
   tab = open_with("1<2 2<3 3<4")
   drag(tab, "P8", lane(1))
