@@ -1,4 +1,5 @@
 // What happens when a piece is dragged to a column. A drop never gives a grade by itself.
+import ./chains { Chain, Link, is_chain, is_strict }
 import ./comparison { PieceId }
 import ./grading { Finding, is_unopposed, objections, rules_out, standing_of }
 import ./survey { Survey }
@@ -11,6 +12,40 @@ pub type Drop =
   // The piece's own comparisons disagree, and have to be settled first.
   | in_conflict
 
+// Whether one of the piece's own comparisons rules this grade out, with the help of a chain of
+// other pieces' that joins it to the reference in this slot.
+spec fn speaks_against(
+  survey: Survey,
+  own: Link,
+  rest: [Link],
+  slot: Int,
+  id: PieceId,
+  grade: Int,
+) -> Bool {
+  survey.tray.references.get(slot) is some(some(reference))
+    and survey.trusted.has(own)
+    and (every link in rest { not link.comparison.involves(id) })
+    and if slot < grade {
+      own.from == id and is_chain(rest, survey.trusted, own.to, reference)
+    } else {
+      own.to == id
+        and is_chain(rest, survey.trusted, reference, own.from)
+        and (own.is_strict() or is_strict(rest))
+    }
+}
+
+spec fn shows_all_against(shown: [Finding], survey: Survey, id: PieceId, grade: Int) -> Bool {
+  every slot in 0..survey.tray.references.size {
+    every own in survey.trusted {
+      every rest: Chain {
+        if speaks_against(survey, own, rest, slot, id, grade) {
+          any found in shown { rests_on(found) == own.comparison.number }
+        }
+      }
+    }
+  }
+}
+
 pub fn judge_drop(survey: Survey, id: PieceId, grade: Int) -> Drop {
   claim (result == :in_conflict) == survey.is_in_conflict(id)
   claim (result is :opposed(_))
@@ -20,7 +55,8 @@ pub fn judge_drop(survey: Survey, id: PieceId, grade: Int) -> Drop {
       and every found in findings { rules_out(survey, found.chain, found.slot, id, grade) }
   }
 
-  // Each of the piece's own comparisons that an objection rests on is shown.
+  // Each of the piece's own comparisons that speaks against the drop is shown.
+  claim if result is :opposed(findings) { shows_all_against(findings, survey, id, grade) }
   claim if result is :opposed(findings) { covers(findings, objections(survey, id, grade)) }
   claim (result == :already_there) == (standing_of(survey, id) == :graded(grade))
 
