@@ -42,9 +42,10 @@ These are proved of the code in site/src/rules, for every tray.
   every answer is right, none is (conflicts.stet, survey.stet).
 - **A second look withdraws the answers for its pair that disagree with it,** and no others. No other
   answer withdraws anything (tray.stet, changes.stet).
-- **A drop is opposed exactly when comparisons speak against it,** and what's offered as the reason is
-  real chains of them. For each reference that rules the grade out, a comparison of the piece that
-  leads to it is among them. A piece that's in a conflict is refused for that instead (dropping.stet).
+- **A drop is opposed exactly when comparisons that still count speak against it,** and what's offered
+  as the reason is real chains of them. Each comparison of the piece that rules the grade out, alone
+  or by way of other pieces, is among them. A piece that's in a conflict is refused for that instead
+  (dropping.stet).
 - **Replacing a reference puts the new one in, and keeps every comparison** and every piece. So it is
   with a swap, a split, a merge or a new name. The pieces that such a change leaves without a place
   are listed with the place that they had, until they have one again or are deleted. The forecast is

@@ -1,5 +1,5 @@
 // What happens when a piece is dragged to a column. A drop never gives a grade by itself.
-import ./chains { Chain, Link, is_chain, is_strict }
+import ./chains { Chain, Link, Reach, Toward, explore, is_chain, is_strict }
 import ./comparison { PieceId }
 import ./grading { Finding, is_unopposed, objections, rules_out, standing_of }
 import ./survey { Survey }
@@ -62,8 +62,78 @@ pub fn judge_drop(survey: Survey, id: PieceId, grade: Int) -> Drop {
 
   if survey.is_in_conflict(id) { return :in_conflict }
   against = objections(survey, id, grade)
-  if not against.is_empty() { return :opposed(without_echoes(against)) }
+  if not against.is_empty() {
+    return :opposed(without_echoes(against + objections_by_comparison(survey, id, grade)))
+  }
+
   if standing_of(survey, id) == :graded(grade) { :already_there } else { :worth_testing }
+}
+
+// `objections` has just one chain for each reference, but a repeat, or a comparison with a third
+// piece, can say the same thing again. This has a chain for each.
+fn objections_by_comparison(survey: Survey, id: PieceId, grade: Int) -> List<Finding> {
+  claim every found in result { rules_out(survey, found.chain, found.slot, id, grade) }
+  claim shows_all_against(result, survey, id, grade)
+
+  var all = List<Finding>()
+  for slot in 0..survey.tray.references.size {
+    all.append(objections_from(survey, slot, id, grade))
+  }
+
+  all
+}
+
+fn objections_from(survey: Survey, slot: Int, id: PieceId, grade: Int) -> List<Finding> {
+  claim every found in result { rules_out(survey, found.chain, found.slot, id, grade) }
+  claim every own in survey.trusted {
+    every rest: Chain {
+      if speaks_against(survey, own, rest, slot, id, grade) {
+        any found in result { rests_on(found) == own.comparison.number }
+      }
+    }
+  }
+
+  reference = survey.tray.references[slot] else return []
+  is_beyond = slot >= grade
+  toward: Toward = if is_beyond { :opaque } else { :clear }
+
+  // Leaving the piece's own links out of the search stops a chain from doubling back through it.
+  others = survey.trusted.filter(link => not link.comparison.involves(id))
+  reach = explore(others, reference, toward)
+
+  prove every own in survey.trusted {
+    every rest: Chain {
+      if speaks_against(survey, own, rest, slot, id, grade) { leads_on(own, reach, id, is_beyond) }
+    }
+  } by {
+    end = if is_beyond { own.from } else { own.to }
+    if speaks_against(survey, own, rest, slot, id, grade) {
+      chains.nothing_is_missed(reach, rest, others, reference, toward, end)
+    }
+  }
+
+  var findings = List<Finding>()
+  for at, own in survey.trusted {
+    invariant every found in findings { rules_out(survey, found.chain, found.slot, id, grade) }
+    invariant every done in survey.trusted[..at] {
+      if leads_on(done, reach, id, is_beyond) {
+        any found in findings { rests_on(found) == done.comparison.number }
+      }
+    }
+
+    if not leads_on(own, reach, id, is_beyond) { continue }
+    chain = if is_beyond { reach[own.from] + [own] } else { [own] + reach[own.to] }
+    prove rules_out(survey, chain, slot, id, grade)
+    findings.push(Finding { slot, is_beyond, chain })
+  }
+
+  findings
+}
+
+// Whether this is one of the piece's own links, and joins it to a chain that the search has found.
+fn leads_on(own: Link, reach: Reach, id: PieceId, is_beyond: Bool) -> Bool {
+  if not is_beyond { return own.from == id and reach.has(own.to) }
+  own.to == id and reach.get(own.from) is some(rest) and (own.is_strict() or is_strict(rest))
 }
 
 // The piece is at the cloudy end of a chain that puts it beyond a reference, or else the clear end.

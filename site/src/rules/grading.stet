@@ -144,7 +144,7 @@ pub proof fn a_grade_is_as_good_as_the_eye(survey: Survey, id: PieceId, grade: I
 }
 
 // What the comparisons say about a piece and the reference in one slot.
-pub data Finding { key slot: Int, is_beyond: Bool, chain: Chain }
+pub data Finding { slot: Int, is_beyond: Bool, chain: Chain }
 
 // The evidence against giving a piece this grade, as when it's dragged there.
 pub fn objections(survey: Survey, id: PieceId, grade: Int) -> List<Finding> {

@@ -80,8 +80,9 @@ fn test_hunch(id: PieceId, grade: Int) {
 
 view GradeColumn(dragging: sortable.board<Card, PieceId>, grade: Int, name: Str) {
   // The shading is for the piece that's being dragged, or else for the one on the bench.
-  live is_ruled_out = if dragging.planned is some(move) {
-    judge_drop(desk.survey, move.id, grade) is :opposed(_) | :in_conflict
+  live dragged = dragging.planned?.id
+  live is_ruled_out = if @dragged is some(id) {
+    judge_drop(desk.survey, id, grade) is :opposed(_) | :in_conflict
   } else {
     sitting.is_possible(grade) == false
   }

@@ -55,7 +55,7 @@ pub view ConflictsOf(id: PieceId) {
 }
 
 pub view Findings(findings: [Finding]) {
-  for finding in findings {
+  for at, finding in findings key at {
     <section class="finding">
       <h3>{wording.finding(desk.tray, finding)}</h3>
       <Evidence chain={finding.chain} on.look_again={dialogs.close()}/>
