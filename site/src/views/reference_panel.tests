@@ -1,6 +1,7 @@
 import test_tabs { css }
 import /site/src/helpers { answer, column, evidence_in, open_on, open_with, pick, prompt, ungraded }
 import /site/src/rules/helpers as rules
+import /site/src/rules/piece { Piece }
 
 with test_tabs
 
@@ -82,4 +83,13 @@ test "the bench doesn't call a tray finished while its ladder is out of order" {
   tray.record(2, 1, :right_clearer, :repeat)
   tab = open_on(tray)
   expect prompt(tab) == "The ladder is out of order"
+}
+
+test "references that are out of order are reported even if the one between them is away" {
+  var tray = rules.tray_with("3<4 9<1 9>3")
+  tray.describe_piece(2, Piece { label: "P2", is_away: true })
+  tab = open_on(tray)
+  expect evidence_in(tab, "main") == ["P3 is clearer than P9", "P9 is clearer than P1"]
+  tab.click("Swap P1 and P3")
+  expect tab.texts(css(".reference .label")) == ["P3", "P2", "P1", "P4"]
 }
