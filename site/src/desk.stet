@@ -41,7 +41,7 @@ pub live tray = if @shelf == :own { @saved_own.value } else { @saved_practice.va
 pub live is_unreadable = @shelf == :own and @saved_own.is_unreadable
 pub live survey = Survey(@tray)
 pub live board = lay_out(@survey)
-pub live wrong_gaps = ladder.gaps(@survey).filter(gap => gap.order is :wrong(_))
+pub live wrong_gaps = ladder.wrong_gaps(@survey)
 pub live can_undo = @history.can_undo()
 pub live can_redo = @history.can_redo()
 

@@ -66,6 +66,36 @@ fn order_of(survey: Survey, lower: Rung, upper: Rung) -> Order {
   if is_disputed(survey.conflicts, lower.id, upper.id) { :disputed } else { :unchecked }
 }
 
+// Whether this chain shows that the upper reference is at least as clear as the lower.
+spec fn shows_disorder(survey: Survey, chain: [chains.Link], lower: Int, upper: Int) -> Bool {
+  lower < upper
+    and survey.tray.references.get(upper) is some(some(id))
+    and survey.shows_within(chain, lower, id)
+}
+
+// The references to report as out of order.
+pub fn wrong_gaps(survey: Survey) -> List<Gap> {
+  claim every gap in result {
+    gap.order is :wrong(chain)
+      and shows_disorder(survey, chain, gap.lower.slot, gap.upper.slot)
+      and survey.tray.references[gap.lower.slot] == gap.lower.id
+      and survey.tray.references[gap.upper.slot] == gap.upper.id
+  }
+
+  // However far apart two such references are, they're reported, or else two within their span are.
+  claim every upper in 0..survey.tray.references.size {
+    every lower in 0..upper {
+      every chain: Chain {
+        if shows_disorder(survey, chain, lower, upper) {
+          any gap in result { lower <= gap.lower.slot and gap.upper.slot <= upper }
+        }
+      }
+    }
+  }
+
+  gaps(survey).filter(gap => gap.order is :wrong(_))
+}
+
 pub fn has_place(survey: Survey, id: PieceId) -> Bool {
   standing_of(survey, id) is :graded(_) | :reference(_)
 }
