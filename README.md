@@ -51,7 +51,8 @@ These are proved of the code in site/src/rules, for every tray.
   are listed with the place that they had, until they have one again or are deleted. The forecast is
   what then happens to the pieces that had a grade (ladder.stet, changes.stet).
 - **Each two neighboring references are checked.** They count as in order just when comparisons show
-  it, and are otherwise reported if comparisons show the opposite or a tie (ladder.stet).
+  it. If the comparisons that still count show the opposite or a tie for any two references, then
+  those two are reported, or two within their span are. Each report is real (ladder.stet).
 - **No change to a tray removes a comparison or rewrites its answer,** though it may withdraw or
   restore one. None removes a piece, apart from deleting that piece (changes.stet).
 - **Each piece appears exactly once on the board,** with its own label, and is in a column only if

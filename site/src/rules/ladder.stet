@@ -12,7 +12,7 @@ pub data Rung { slot: Int, id: PieceId }
 // `wrong` has the evidence that the upper reference is at least as clear as the lower.
 pub type Order = confirmed | unchecked | disputed | wrong(Chain)
 
-// Two references with no other between them. The lower one is meant to be the clearer.
+// Two references, of which the lower one is meant to be the clearer.
 pub data Gap { lower: Rung, upper: Rung, order: Order }
 
 spec fn is_gap(survey: Survey, gap: Gap) -> Bool {
@@ -73,14 +73,16 @@ spec fn shows_disorder(survey: Survey, chain: [chains.Link], lower: Int, upper: 
     and survey.shows_within(chain, lower, id)
 }
 
+spec fn is_really_wrong(survey: Survey, gap: Gap) -> Bool {
+  gap.order is :wrong(chain)
+    and shows_disorder(survey, chain, gap.lower.slot, gap.upper.slot)
+    and survey.tray.references[gap.lower.slot] == gap.lower.id
+    and survey.tray.references[gap.upper.slot] == gap.upper.id
+}
+
 // The references to report as out of order.
 pub fn wrong_gaps(survey: Survey) -> List<Gap> {
-  claim every gap in result {
-    gap.order is :wrong(chain)
-      and shows_disorder(survey, chain, gap.lower.slot, gap.upper.slot)
-      and survey.tray.references[gap.lower.slot] == gap.lower.id
-      and survey.tray.references[gap.upper.slot] == gap.upper.id
-  }
+  claim every gap in result { is_really_wrong(survey, gap) }
 
   // However far apart two such references are, they're reported, or else two within their span are.
   claim every upper in 0..survey.tray.references.size {
@@ -93,7 +95,45 @@ pub fn wrong_gaps(survey: Survey) -> List<Gap> {
     }
   }
 
-  gaps(survey).filter(gap => gap.order is :wrong(_))
+  var found = List<Gap>()
+  for upper in 0..survey.tray.references.size {
+    invariant every gap in found { is_really_wrong(survey, gap) and gap.upper.slot < upper }
+    invariant every done in 0..upper {
+      every lower in 0..done {
+        every chain: Chain {
+          if shows_disorder(survey, chain, lower, done) {
+            any gap in found { lower <= gap.lower.slot and gap.upper.slot <= done }
+          }
+        }
+      }
+    }
+
+    nearest = nearest_wrong_gap(survey, upper) else continue
+
+    // A pair that has a reported one within its span would only say the same again.
+    if found.any(gap => gap.lower.slot >= nearest.lower.slot) { continue }
+    found.push(nearest)
+  }
+
+  found
+}
+
+// Pairs a reference with the nearest one before it that's known to be no clearer.
+fn nearest_wrong_gap(survey: Survey, upper: Int) -> Gap? {
+  claim if result is some(gap) { is_really_wrong(survey, gap) and gap.upper.slot == upper }
+  claim every lower in (result?.lower.slot else -1) + 1..upper {
+    every chain: Chain { not shows_disorder(survey, chain, lower, upper) }
+  }
+
+  rung = Rung { slot: upper, id: try survey.tray.references[upper] }
+  for slot in reverse 0..upper {
+    id = survey.tray.references[slot] else continue
+    if survey.within(slot, rung.id) is some(chain) {
+      return Gap { lower: Rung { slot, id }, upper: rung, order: :wrong(chain) }
+    }
+  }
+
+  none
 }
 
 pub fn has_place(survey: Survey, id: PieceId) -> Bool {

@@ -45,3 +45,10 @@ test "a forecast tells the pieces that keep their grade from those that change o
   survey = Survey(tray_with("{graded} 8>1 8<5 9>1 9<2"))
   expect forecast(survey, 1, 8) == Forecast { kept: 2, regraded: [5], ungraded: [9] }
 }
+
+test "one reference in the wrong place makes one report, with its nearest neighbor" {
+  for (script, reported) in [("1<2 2<3 4<1", (3, 4)), ("3<1", (1, 3)), ("1>2 2<3", (1, 2))] {
+    expect wrong_gaps(Survey(tray_with(script))).map(gap => (gap.lower.id, gap.upper.id))
+      == [reported]
+  }
+}
