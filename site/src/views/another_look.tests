@@ -74,3 +74,11 @@ test "the bench doesn't call a tray finished while it has a conflict" {
   answer(tab, "They look the same")  // This is the repeat that's due.
   expect prompt(tab) == "Some answers conflict"
 }
+
+test "undoing a second look puts its pair back on the bench" {
+  tab = open_with("1<2 2<3 3<4 5<1 5>1")
+  tab.click("Look again at #4")
+  answer(tab, "P5 is clearer")
+  tab.click("Undo")
+  expect prompt(tab) == "Hold P5 beside P1"
+}
