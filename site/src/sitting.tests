@@ -1,0 +1,38 @@
+import test_tabs { BrowserTab, css, wait }
+import ./helpers { open_with, pick }
+
+with test_tabs
+
+fn bench(tab: BrowserTab) -> List<Text> { tab.texts(css(".bench h2, .bench .reason")) }
+
+type Wish = nothing | put_off | look_again | compare
+
+fn make_wish(tab: BrowserTab, wish: Wish) {
+  match wish {
+    :nothing => {}
+    :put_off => tab.press("l")
+    :look_again => tab.click(css(".conflict:first-of-type li:first-child [aria-label^='Look']"))
+    :compare => {
+      tab.click(css(".tile .label", text: "P8"))
+      pick(tab, "Compare it with another piece", "P9")
+    }
+  }
+}
+
+test "however a pair came to the bench, undoing its answer brings it back" {
+  set_time_limit(120s)
+  tab = open_with("1<2 2<3 3<4 5<1 5>1 6<1 6>1")
+  var asked = List<List<Text>>()
+  for wish in [each(Wish.all), each(Wish.look_again, Wish.compare)] {
+    make_wish(tab, wish)
+    asked.push(bench(tab))
+    tab.press("1")
+    wait(1s)
+    expect bench(tab) != asked[asked.size - 1]
+  }
+
+  for earlier in asked.reversed() {
+    tab.click("Undo")
+    expect bench(tab) == earlier
+  }
+}
