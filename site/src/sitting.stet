@@ -14,10 +14,16 @@ var focus: Focus? = none
 var postponed = List<Question>()
 var answered_number = 0
 
+// The pairs that she asked for earlier, by the number of their answer, so Undo can bring one back.
+var past_requests = Map<Int, Question>()
+
+live next_number = desk.tray.comparisons.size + 1
+live open_request = @requested else @past_requests.get(@next_number)
+
 live agenda = questions.agenda(desk.survey, @focus)
 
 pub live question: Question? = {
-  if @requested is some(wanted)
+  if @open_request is some(wanted)
       and [wanted.left, wanted.right].all(id => desk.tray.pieces.has(id)) {
     wanted
   } else {
@@ -26,7 +32,7 @@ pub live question: Question? = {
   }
 }
 
-pub live is_requested = @question is not none and @question == @requested
+pub live is_requested = @question is not none and @question == @open_request
 pub live can_postpone = @agenda.size > 1
 
 // The answer that was just given, until it's undone or withdrawn.
@@ -59,9 +65,12 @@ pub action answer(verdict: Verdict) {
   skip if running
 
   asked = copy @question else return
+  was_requested = @is_requested
   if not desk.change(:record(asked.left, asked.right, verdict, asked.occasion())) { return }
   @requested = none
   @answered_number = desk.tray.comparisons.size
+  @past_requests.retain((number, _) => number < @answered_number)
+  if was_requested { @past_requests[@answered_number] = asked }
   @postponed.retain(other => other != asked)
   await sleep(pause_after_answer)
 }
@@ -78,7 +87,10 @@ pub fn request(wanted: Question) {
   Window.focus("bench")
 }
 
-pub fn cancel_request() { @requested = none }
+pub fn cancel_request() {
+  @requested = none
+  _ = @past_requests.swap_remove(@next_number)
+}
 
 pub fn look_again(made: Comparison) {
   request(Question { left: made.left, right: made.right, purpose: :second_look })
@@ -86,7 +98,8 @@ pub fn look_again(made: Comparison) {
 
 // Puts a piece on the bench ahead of its turn.
 pub fn take_up(wanted: Focus) {
-  (@focus, @requested) = (wanted, none)
+  cancel_request()
+  @focus = wanted
   @postponed.retain(other => other.left != wanted.piece)
   Window.focus("bench")
 }
@@ -94,4 +107,5 @@ pub fn take_up(wanted: Focus) {
 // Her wishes name pieces by id, so they mustn't carry over to another tray.
 pub fn start_afresh() {
   (@requested, @focus, @postponed, @answered_number) = (none, none, [], 0)
+  @past_requests.clear()
 }

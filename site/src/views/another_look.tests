@@ -81,4 +81,6 @@ test "undoing a second look puts its pair back on the bench" {
   answer(tab, "P5 is clearer")
   tab.click("Undo")
   expect prompt(tab) == "Hold P5 beside P1"
+  tab.click("Never mind")
+  expect prompt(tab) != "Hold P5 beside P1"
 }
