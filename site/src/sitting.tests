@@ -36,3 +36,29 @@ test "however a pair came to the bench, undoing its answer brings it back" {
     expect bench(tab) == earlier
   }
 }
+
+fn drag_to_opaque(tab: BrowserTab) {
+  tab.press_in("Move P8", "space")
+  tab.press("up")
+  tab.press("space")
+}
+
+test "a hunch is still for the same grade after another has been split" {
+  tab = open_with("1<2 2<3 3<4")
+  drag_to_opaque(tab)
+  tab.click("Clear")
+  tab.type("Split off its cloudier part as", "Misty")
+  tab.click("Split")
+  expect bench(tab) == ["Hold P8 beside P4", "You expect it to be Opaque. This will test that."]
+}
+
+test "a second look doesn't carry over to the tray that Undo brings back" {
+  tab = open_with("1<2 2<3 3<4 5<1")
+  tab.click("Download or start over")
+  tab.click("Start over")
+  tab.click("Replace it")
+  tab.click("BA-03, Clear")
+  tab.click(css("[aria-label^='Look again']"))
+  tab.click("Undo")
+  expect bench(tab)[0] == "Hold P6 beside P3"
+}
