@@ -1,11 +1,13 @@
+import json
 import test_tabs { BrowserTab, css, wait }
 import ./helpers { open_with, pick }
+import ./rules/helpers as rules
 
 with test_tabs
 
 fn bench(tab: BrowserTab) -> List<Text> { tab.texts(css(".bench h2, .bench .reason")) }
 
-type Wish = nothing | put_off | look_again | compare
+type Wish = nothing | put_off | look_again | compare | hunch
 
 fn make_wish(tab: BrowserTab, wish: Wish) {
   match wish {
@@ -16,6 +18,7 @@ fn make_wish(tab: BrowserTab, wish: Wish) {
       tab.click(css(".tile .label", text: "P8"))
       pick(tab, "Compare it with another piece", "P9")
     }
+    :hunch => drag_to_opaque(tab)
   }
 }
 
@@ -61,4 +64,34 @@ test "a second look doesn't carry over to the tray that Undo brings back" {
   tab.click(css("[aria-label^='Look again']"))
   tab.click("Undo")
   expect bench(tab)[0] == "Hold P6 beside P3"
+}
+
+test "no wish carries over to other pieces that have the same ids" {
+  set_time_limit(120s)
+  script = "1<2 2<3 3<4 5<1 5>1"
+  tab = open_with(script)
+  make_wish(tab, each(Wish.all))
+  tab.store(:local, "amber-practice-tray", json.encode(rules.tray_with(script)).replace("P", "Q"))
+  wait(1s)
+  before_reload = bench(tab)
+  tab.reload()
+  expect before_reload == bench(tab)
+}
+
+test "however the grades are split or merged, the bench names no hunch but hers" {
+  set_time_limit(120s)
+  tab = open_with("1<2 2<3 3<4")
+  tab.press_in("Move P8", "space")
+  for key in ["up", "up", "up", "space"] { tab.press(key) }
+  hers = "You expect it to be Cloudy. This will test that."
+  expect bench(tab)[1] == hers
+  tab.click(each("Clear", "Hazy", "Cloudy", "Milky"))
+  if each(true, false) {
+    tab.type("Split off its cloudier part as", "Misty")
+    tab.click("Split")
+  } else {
+    tab.click(css("dialog .body > button"))
+  }
+
+  expect bench(tab)[1] == hers or not bench(tab)[1].starts_with("You expect")
 }
