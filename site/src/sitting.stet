@@ -8,31 +8,45 @@ import ./rules/questions { Focus, Question }
 // The next pair appears under the same buttons, so a double click mustn't answer that too.
 const pause_after_answer = 350ms
 
+// Undo, or another tab, can give an id to another piece, and a split or a merge moves the grades.
+// So a wish has the names that she saw, and counts only while they still fit.
+data Pair { question: Question, labels: List<Text> }
+data TakenUp { piece: PieceId, label: Text, hunch: Text? }
+
+fn pair_for(asked: Question) -> Pair {
+  Pair { question: asked, labels: [desk.label(asked.left), desk.label(asked.right)] }
+}
+
 // A pair that she has asked for, which comes before all that the page would ask.
-var requested: Question? = none
-var focus: Focus? = none
-var postponed = List<Question>()
+var requested: Pair? = none
+var taken_up: TakenUp? = none
+var postponed = List<Pair>()
 var answered_number = 0
 
 // The pairs that she asked for earlier, by the number of their answer, so Undo can bring one back.
-var past_requests = Map<Int, Question>()
+var past_requests = Map<Int, Pair>()
 
 live next_number = desk.tray.comparisons.size + 1
-live open_request = @requested else @past_requests.get(@next_number)
-
+live open_request = fitting_request()
+live focus = fitting_focus()
 live agenda = questions.agenda(desk.survey, @focus)
 
-pub live question: Question? = {
-  if @open_request is some(wanted)
-      and [wanted.left, wanted.right].all(id => desk.tray.pieces.has(id)) {
-    wanted
-  } else {
-    // A question that was put off waits for all the rest, and for those put off before it.
-    @agenda.min_by(waiting => @postponed.find(waiting) else -1)
-  }
+fn fitting_request() -> Question? {
+  wanted = try (@requested else @past_requests.get(@next_number))
+  if wanted == pair_for(wanted.question) { wanted.question } else { none }
 }
 
-pub live is_requested = @question is not none and @question == @open_request
+fn fitting_focus() -> Focus? {
+  wanted = try @taken_up
+  if desk.label(wanted.piece) != wanted.label { return none }
+  Focus { piece: wanted.piece, hunch: desk.tray.grades.find_where(name => wanted.hunch == name) }
+}
+
+// A question that was put off waits for all the rest, and for those put off before it.
+pub live question: Question? =
+  @open_request else @agenda.min_by(waiting => @postponed.find(pair_for(waiting)) else -1)
+
+pub live is_requested = @open_request is not none
 pub live can_postpone = @agenda.size > 1
 
 // The answer that was just given, until it's undone or withdrawn.
@@ -70,20 +84,20 @@ pub action answer(verdict: Verdict) {
   @requested = none
   @answered_number = desk.tray.comparisons.size
   @past_requests.retain((number, _) => number < @answered_number)
-  if was_requested { @past_requests[@answered_number] = asked }
-  @postponed.retain(other => other != asked)
+  if was_requested { @past_requests[@answered_number] = pair_for(asked) }
+  @postponed.retain(other => other.question != asked)
   await sleep(pause_after_answer)
 }
 
 pub fn postpone() {
   if @is_requested { return cancel_request() }
   asked = copy @question else return
-  @postponed.retain(other => other != asked)
-  @postponed.push(asked)
+  @postponed.retain(other => other.question != asked)
+  @postponed.push(pair_for(asked))
 }
 
 pub fn request(wanted: Question) {
-  @requested = wanted
+  @requested = pair_for(wanted)
   Window.focus("bench")
 }
 
@@ -99,13 +113,18 @@ pub fn look_again(made: Comparison) {
 // Puts a piece on the bench ahead of its turn.
 pub fn take_up(wanted: Focus) {
   cancel_request()
-  @focus = wanted
-  @postponed.retain(other => other.left != wanted.piece)
+  @taken_up = TakenUp {
+    piece: wanted.piece,
+    label: desk.label(wanted.piece),
+    hunch: wanted.hunch.map(grade => Text(desk.tray.grades[grade])),
+  }
+
+  @postponed.retain(other => other.question.left != wanted.piece)
   Window.focus("bench")
 }
 
-// Her wishes name pieces by id, so they mustn't carry over to another tray.
+// Another tray starts with no wishes, even if it has the same labels.
 pub fn start_afresh() {
-  (@requested, @focus, @postponed, @answered_number) = (none, none, [], 0)
+  (@requested, @taken_up, @postponed, @answered_number) = (none, none, [], 0)
   @past_requests.clear()
 }
