@@ -67,3 +67,10 @@ test "she's asked before a reload loses a list that she hasn't added yet" {
   tab.reload()
   expect tab.browser_messages() == ["Leave site?"]
 }
+
+test "a piece isn't added again because its label was pasted with another kind of space" {
+  tab = open_own_tray()
+  add(tab, "MZ 101")
+  add(tab, "MZ\u{a0}101")
+  expect ungraded(tab) == ["MZ 101"]
+}
