@@ -74,3 +74,27 @@ test "a piece isn't added again because its label was pasted with another kind o
   add(tab, "MZ\u{a0}101")
   expect ungraded(tab) == ["MZ 101"]
 }
+
+test "wherever a name is typed, one that would look just like another's is refused" {
+  tab = open_own_tray()
+  add(tab, "MZ 101\nB")
+  tab.click("Clear")
+  tab.type("Rename it", "MZ 101")
+  tab.click("Rename")
+  twin = each("MZ  101", "MZ\u{a0}101", "MZ \u{2009}101", "M\u{ad}Z 101", "\u{202a}MZ 101\u{200b}")
+  match each("new piece", "label", "grade") {
+    "new piece" => add(tab, twin)
+    "label" => {
+      tab.click("B, Not placed")
+      tab.click("Edit")
+      tab.type("Label", twin)
+      tab.click("Save")
+    }
+    else => {
+      tab.click("Hazy")
+      tab.type("Rename it", twin)
+    }
+  }
+
+  expect tab.count(css("dialog [role=alert]")) == 1 and ungraded(tab) == ["MZ 101", "B"]
+}
