@@ -108,6 +108,8 @@ The largest tray that's tested has 500 pieces. There, an answer took about a qua
   name is just dropped if you close its dialog.
 - A tab that has missed another's save, as a frozen one does, catches up at its next change, and asks
   you to make that again. An answer is kept, if its two pieces still have the labels that you saw.
+- A label or a grade's name is tidied as it's typed: its spaces become plain and single, and invisible
+  marks are dropped. One that's saved already, or is in a backup, is left as it is.
 - Labels that differ only in case count as the same, but grades' names don't. An earlier version would
   restore a backup that repeated either. If the browser still holds such a tray, it opens with
   "(duplicate)" after each repeat. If a saved tray can't be read at all, the page starts afresh.

@@ -1,6 +1,6 @@
 // Reads a list of new pieces, as it's typed or pasted from a spreadsheet.
 import unicode
-import ./piece { Name, Piece, Tint }
+import ./piece { Piece, Tint, read_name }
 import ./tray { Tray }
 
 pub type Problem = nothing_listed | no_label(line: Int) | label_taken(Text) | listed_twice(Text)
@@ -11,7 +11,7 @@ pub fn read_pieces(tray: Tray, text: Str, tint: Tint) -> List<Piece> {
   for at, line in text.lines() {
     if unicode.trim(line).is_empty() { continue }
     (before, after) = line.cut(if line.has('\t') { '\t' } else { ',' })
-    label = Name.of(unicode.trim(before)) else fail Problem.no_label(at + 1)
+    label = read_name(before) else fail Problem.no_label(at + 1)
     if tray.find_label(label) is not none { fail Problem.label_taken(label) }
     if seen.has(unicode.name_key(label)) { fail Problem.listed_twice(label) }
     seen.add(unicode.name_key(label))

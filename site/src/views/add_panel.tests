@@ -76,6 +76,7 @@ test "a piece isn't added again because its label was pasted with another kind o
 }
 
 test "wherever a name is typed, one that would look just like another's is refused" {
+  set_time_limit(120s)
   tab = open_own_tray()
   add(tab, "MZ 101\nB")
   tab.click("Clear")

@@ -3,7 +3,7 @@ import unicode
 import /site/src/desk
 import /site/src/dialogs
 import /site/src/rules/comparison { PieceId }
-import /site/src/rules/piece { Name, Piece, Tint }
+import /site/src/rules/piece { Piece, Tint, read_name }
 import ./add_panel { TintField }
 import ./panel { Panel }
 
@@ -15,7 +15,8 @@ pub view EditPanel(id: PieceId, saved: Piece) {
   var problem = ""
 
   fn save() {
-    name = Name.of(unicode.trim(@edits.label else saved.label)) else {
+    label = if @edits.label is some(typed) { read_name(typed) } else { saved.label }
+    name = label else {
       @problem = "A piece needs a label."
       return
     }

@@ -1,8 +1,7 @@
 // Renames a grade, splits it in two, or merges it with the next.
-import unicode
 import /site/src/desk
 import /site/src/dialogs
-import /site/src/rules/piece { Name }
+import /site/src/rules/piece { Name, read_name }
 import /site/src/rules/tray { LadderChange, max_grades }
 import ./panel { Panel }
 
@@ -34,7 +33,7 @@ pub view GradePanel(grade: Int) {
 
 view NameForm(label: Str, button: Str, on.name: Name) {
   var typed = ""
-  live name = Name.of(unicode.trim(@typed))
+  live name = read_name(@typed)
   live is_taken = @name is some(valid) and desk.tray.has_grade(valid)
 
   <form on.submit={if @name is some(valid) and not @is_taken { on.name(valid) }}>
