@@ -15,3 +15,7 @@ test "a list is refused if a label is missing or would be ambiguous" {
   expect read("A1\np5") fails Problem.label_taken("p5")
   expect read("A1\na1") fails Problem.listed_twice("a1")
 }
+
+test "a spreadsheet's cell that has a line break is one note, and not another piece" {
+  expect read("A1\t\"Bead\nfrom Nida\"\nA2\tDrop") == [("A1", "Bead from Nida"), ("A2", "Drop")]
+}
