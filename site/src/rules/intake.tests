@@ -19,3 +19,29 @@ test "a list is refused if a label is missing or would be ambiguous" {
 test "a spreadsheet's cell that has a line break is one note, and not another piece" {
   expect read("A1\t\"Bead\nfrom Nida\"\nA2\tDrop") == [("A1", "Bead from Nida"), ("A2", "Drop")]
 }
+
+table Mark   | typed: Str {
+  word       | "bead"
+  space      | " "
+  comma      | ","
+  inches     | "5\""
+  line_break | "\n"
+}
+
+// A spreadsheet puts quotes round a cell that has a line break, and doubles those inside it.
+fn as_copied(cell: Str) -> Text {
+  if cell.has('\n') { "\"{cell.replace("\"", "\"\"")}\"" } else { cell }
+}
+
+test "each pasted row is one piece, with the whole of its note" (rows: List<List<Mark>>) {
+  if rows.is_empty() { return }
+  notes = rows.map(marks => marks.map(mark => Text(mark.typed)).join(""))
+  pasted = List.filled_by(notes.size, at => "A{at}\t{as_copied(notes[at])}").join("\n")
+  expect read(pasted)
+    == List.filled_by(notes.size, at => ("A{at}", Text(notes[at].replace("\n", " ").trim())))
+}
+
+test "a quote that's only part of a note is kept, and doesn't swallow the next row" {
+  expect read("A1\t\"Sun\" pendant\nA2\t\"Big\nA3\t5\"\nA4\t\"Moon\"")
+    == [("A1", "\"Sun\" pendant"), ("A2", "\"Big"), ("A3", "5\""), ("A4", "\"Moon\"")]
+}
