@@ -18,6 +18,7 @@ test "a list is refused if a label is missing or would be ambiguous" {
 
 test "a spreadsheet's cell that has a line break is one note, and not another piece" {
   expect read("A1\t\"Bead\nfrom Nida\"\nA2\tDrop") == [("A1", "Bead from Nida"), ("A2", "Drop")]
+  expect read("A1\t\"Bead\nfrom Nida\"\n\tDrop") fails Problem.no_label(3)
 }
 
 table Mark   | typed: Str {
