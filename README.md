@@ -39,7 +39,8 @@ These are proved of the code in site/src/rules, for every tray.
 - **Conflicts are real, and are noticed.** Each one that's reported has an answer that must be wrong.
   Every circle of answers has a pair that's in a reported conflict, so the comparisons that still
   count have no circle. Just the pairs and the pieces in the reported conflicts are held back, and if
-  every answer is right, none is (conflicts.stet, survey.stet).
+  every answer is right, none is. If just one is wrong and there's a circle, all that still counts is
+  right (conflicts.stet, survey.stet).
 - **A second look withdraws the answers for its pair that disagree with it,** and no others. No other
   answer withdraws anything (tray.stet, changes.stet).
 - **A drop is opposed exactly when comparisons that still count speak against it,** and what's offered
@@ -54,7 +55,8 @@ These are proved of the code in site/src/rules, for every tray.
   it. If the comparisons that still count show the opposite or a tie for any two references, then
   those two are reported, or two within their span are. Each report is real (ladder.stet).
 - **No change to a tray removes a comparison or rewrites its answer,** though it may withdraw or
-  restore one. None removes a piece, apart from deleting that piece (changes.stet).
+  restore one. Adding, editing or deleting a piece does just that, and no change touches any other
+  piece's card (changes.stet).
 - **Each piece appears exactly once on the board,** with its own label, and is in a column only if
   that's its grade (board.stet).
 - **No two pieces share a label, and no two grades a name,** and only a piece that exists is listed
@@ -82,7 +84,7 @@ These are only tested:
   with a plain model, and random clicks with what's saved.
 - Dragging, keys, what Undo and Redo bring back, reading and saving the right tray, two tabs at once,
   and the files.
-- That adding, editing or deleting a piece from the page takes effect.
+- Reading a pasted list, and tidying names.
 - Which questions are asked, that they run out, and that repeats are slipped in and counted.
 - Which circles are chosen as the conflicts: that one slip makes one, and that it lists no needless
   answer.

@@ -35,6 +35,23 @@ pub fn changed(before: Tray, change: Change) -> Tray {
     }
   }
 
+  // A comparison names its pieces by id, so no change may touch a card that it isn't about.
+  claim if succeeds {
+    match change {
+      :add_pieces(added) => {
+        (every id, piece in before.pieces { result.pieces.get(id) == piece })
+          and result.pieces.values() == before.pieces.values() + added
+      }
+      :describe_piece(id, piece) => every other: PieceId {
+        result.pieces.get(other) == if other == id { some(piece) } else { before.pieces.get(other) }
+      }
+      :delete_piece(id) => every other: PieceId {
+        result.pieces.get(other) == if other == id { none } else { before.pieces.get(other) }
+      }
+      else => identical(result.pieces, before.pieces)
+    }
+  }
+
   claim if change is :record(left, right, _, _) {
     succeeds == (left != right and before.pieces.has(left) and before.pieces.has(right))
   }

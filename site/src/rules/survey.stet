@@ -1,7 +1,7 @@
 // A survey is what a tray's comparisons show: which of them conflict, and which side of each
 // reference the rest put each piece on.
 import ./chains { Chain, Link, Reach, Toward, explore, is_chain, is_strict, links_of }
-import ./comparison { PieceId, Truth, is_right }
+import ./comparison { Comparison, PieceId, Truth, is_right }
 import ./conflicts { find_conflicts, has_no_circle, is_circle, is_disputed, passes_through }
 import ./tray { Tray }
 
@@ -107,6 +107,21 @@ pub proof fn right_answers_all_count(survey: Survey, truth: Truth) {
   claim survey.conflicts.is_empty()
   claim every id: PieceId { not survey.is_in_conflict(id) }
   claim every link in links_of(survey.tray.comparisons) { survey.trusted.has(link) }
+
+  if survey.conflicts.first() is some(circle) {
+    conflicts.a_conflict_has_a_mistake(circle, links_of(survey.tray.comparisons), truth)
+  }
+}
+
+// Not every circle is listed. But if she has slipped just once and there's any circle, then the
+// slip is held back, so all that still counts is right.
+pub proof fn a_lone_slip_is_held_back(survey: Survey, slip: Comparison, truth: Truth) {
+  require every made in survey.tray.comparisons {
+    made.is_withdrawn or made == slip or is_right(made, truth)
+  }
+
+  require not has_no_circle(links_of(survey.tray.comparisons))
+  claim every link in survey.trusted { is_right(link.comparison, truth) }
 
   if survey.conflicts.first() is some(circle) {
     conflicts.a_conflict_has_a_mistake(circle, links_of(survey.tray.comparisons), truth)

@@ -137,6 +137,7 @@ pub fn Tray.can_delete(self, id: PieceId) -> Bool {
 pub fn Tray.delete_piece(edit self, id: PieceId) {
   claim @comparisons == old @comparisons
   claim every other, known in old @pieces { other == id or @pieces.get(other) == known }
+  claim succeeds == (old self).can_delete(id) and (fails or not @pieces.has(id))
 
   if not @can_delete(id) { fail Refusal.in_use }
   @pieces.retain((other, _) => other != id)
