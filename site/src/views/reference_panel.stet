@@ -62,7 +62,9 @@ fn candidates(slot: Int) -> List<PieceId> {
 }
 
 view Forecast(slot: Int, id: PieceId) {
-  live outcome = ladder.forecast(desk.survey, slot, id) catch _ { ladder.Forecast {} }
+  live outcome = ladder.forecast(desk.survey, slot, id) catch _ {
+    panic("it's one of the candidates")
+  }
 
   if desk.tray.comparisons.is_empty() { return }
   <ul class="forecast">

@@ -1,4 +1,4 @@
-import test_tabs { css }
+import test_tabs { css, open_tab, wait }
 import /site/src/helpers { answer, column, evidence_in, open_on, open_with, pick, prompt, ungraded }
 import /site/src/rules/helpers as rules
 import /site/src/rules/piece { Piece }
@@ -92,4 +92,17 @@ test "references that are out of order are reported even if the one between them
   expect evidence_in(tab, "main") == ["P3 is clearer than P9", "P9 is clearer than P1"]
   tab.click("Swap P1 and P3")
   expect tab.texts(css(".reference .label")) == ["P3", "P2", "P1", "P4"]
+}
+
+test "a forecast goes when another tab makes its piece a reference" {
+  (tab, other) = (open_with(graded), open_tab("/"))
+  for chooser in [tab, other] {
+    chooser.click("P2, the reference between Hazy and Cloudy")
+    pick(chooser, "Replace it with", "P8")
+  }
+
+  expect tab.count(css(".forecast")) == 1
+  other.click("Make P8 the reference")
+  wait(1s)
+  expect tab.count(css(".forecast")) == 0
 }
