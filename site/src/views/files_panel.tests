@@ -55,6 +55,18 @@ test "a backup is restored, and downloads again just as it was" {
   expect tab.downloads()[0].text() == backup
 }
 
+test "a backup has the work that the browser wouldn't store" {
+  backup = json.encode(rules.tray_with("5>2 5<3"))
+  tab = open_own_files()
+  tab.set_storage_full(true)
+  restore_from(tab, backup)
+  tab.click("Replace it")
+  expect tab.has_text(css(".app > .alert"), "Download a backup")
+  tab.click("Download or start over")
+  tab.click("Download a backup")
+  expect tab.downloads()[0].text() == backup
+}
+
 test "a restored backup doesn't list a piece for another look if it has a grade" {
   tab = open_own_files()
   listed = `"unsettled":[[5,{"grade":"Hazy"}],[6,{"grade":"Milky"}]]`
