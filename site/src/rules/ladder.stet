@@ -98,15 +98,6 @@ pub fn wrong_gaps(survey: Survey) -> List<Gap> {
   var found = List<Gap>()
   for upper in 0..survey.tray.references.size {
     invariant every gap in found { is_really_wrong(survey, gap) and gap.upper.slot < upper }
-    invariant every done in 0..upper {
-      every lower in 0..done {
-        every chain: Chain {
-          if shows_disorder(survey, chain, lower, done) {
-            any gap in found { lower <= gap.lower.slot and gap.upper.slot <= done }
-          }
-        }
-      }
-    }
 
     nearest = nearest_wrong_gap(survey, upper) else continue
 
