@@ -9,6 +9,24 @@ written in Stet. Stet's pages are experimental, and this one has been tried only
     stet prove          # proves the claims
     stet release        # writes the site to site/dist
 
+## Questions for the owner
+
+The brief doesn't settle these. Each says what the page does today, and then the alternative.
+
+- **Should every piece on a circle of answers lose its grade?** Say that A was called clearer than the
+  first reference, and then cloudier. If B is then called cloudier than A but clearer than that
+  reference, B is graded Clear, in the spreadsheet too, and its own conflict appears only if A's is
+  settled against it. It takes two slips for such a grade to be wrong. Holding back every such piece
+  is safer, but one slip could then empty several columns.
+- **Should "Clear" and "clear" be allowed as two grades?** They are, though a spreadsheet's filter
+  would join them. Refusing them means renaming one in any tray or backup that has both.
+- **Is it enough that two tabs can't be used within the same few milliseconds?** One change would be
+  lost, with no warning. Ruling that out needs a new saved format, with a record for each answer.
+- **Should a saved tray that can't be read be offered as a download?** The page says that it can't be
+  read, and starts afresh. The browser keeps the text, but only a developer could get at it.
+- **Should the spreadsheet protect a label such as MAR12,** which Excel may read as a date? That would
+  put a visible ' before every label that has a digit.
+
 ## Using it
 
 The page opens on a practice tray, whose pictures you can judge on the screen. For real amber, switch
@@ -70,12 +88,13 @@ model of a page, which is experimental.
   handler call Undo and Redo, and a tray is replaced only after a yes.
 
 The proofs say nothing about a call that panics or never ends. Nor do they cover the browser's storage,
-where two tabs that save within a few milliseconds of each other can lose one change.
+where a save can fail, and two tabs that save within a few milliseconds can lose one change.
 
 This is checked at run time:
 
 - A backup or a saved tray is tested against the rules of `Tray` as it's read, since it may have been
-  edited. Those include the distinct labels and names. A backup that breaks one is refused.
+  edited. Those include the distinct labels and names. A backup that breaks one is refused. Its ids
+  have no limit, so if it's edited to use up the largest, adding a piece fails with an error.
 
 These are only tested:
 
@@ -83,9 +102,10 @@ These are only tested:
   that the rules give it, and that each control asks for the right change. Whole sittings are compared
   with a plain model, and random clicks with what's saved.
 - Dragging, keys, what Undo and Redo bring back, reading and saving the right tray, two tabs at once,
-  and the files.
+  a tab that's behind, the warnings about unsaved work, and the files.
 - Reading a pasted list, and tidying names.
-- Which questions are asked, that they run out, and that repeats are slipped in and counted.
+- Which questions are asked, that they run out, and that repeats are slipped in and counted. That a
+  hunch or a pair of your choosing stays with its own pieces.
 - Which circles are chosen as the conflicts: that one slip makes one, and that it lists no needless
   answer.
 - Mending a tray that an earlier version saved with a label or a name used twice.
