@@ -73,8 +73,8 @@ These are proved of the code in site/src/rules, for every tray.
   it. If the comparisons that still count show the opposite or a tie for any two references, then
   those two are reported, or two within their span are. Each report is real (ladder.stet).
 - **No change to a tray removes a comparison or rewrites its answer,** though it may withdraw or
-  restore one. Adding, editing or deleting a piece does just that, and no change touches any other
-  piece's card (changes.stet).
+  restore one. If adding, editing or deleting a piece is accepted, it does just that, and no change
+  touches any other piece's card (changes.stet).
 - **Each piece appears exactly once on the board,** with its own label, and is in a column only if
   that's its grade (board.stet).
 - **No two pieces share a label, and no two grades a name,** and only a piece that exists is listed
