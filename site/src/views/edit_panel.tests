@@ -124,6 +124,7 @@ test "a stray Escape doesn't lose a note" {
 }
 
 test "however she leaves a card, she's asked first if she has changed any field, and only then" {
+  set_time_limit(120s)
   tab = open_with("5<1")
   start_editing(tab)
   changed = each([none] + Field.all.map(field => some(field)))
