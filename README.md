@@ -9,24 +9,6 @@ written in Stet. Stet's pages are experimental, and this one has been tried only
     stet prove          # proves the claims
     stet release        # writes the site to site/dist
 
-## Questions for the owner
-
-The brief doesn't settle these. Each says what the page does today, and then the alternative.
-
-- **Should every piece on a circle of answers lose its grade?** Say that A was called clearer than the
-  first reference, and then cloudier. If B is then called cloudier than A but clearer than that
-  reference, B is graded Clear, in the spreadsheet too, and its own conflict appears only if A's is
-  settled against it. It takes two slips for such a grade to be wrong. Holding back every such piece
-  is safer, but one slip could then empty several columns.
-- **Should "Clear" and "clear" be allowed as two grades?** They are, though a spreadsheet's filter
-  would join them. Refusing them means renaming one in any tray or backup that has both.
-- **Is it enough that two tabs can't be used within the same few milliseconds?** One change would be
-  lost, with no warning. Ruling that out needs a new saved format, with a record for each answer.
-- **Should a saved tray that can't be read be offered as a download?** The page says that it can't be
-  read, and starts afresh. The browser keeps the text, but only a developer could get at it.
-- **Should the spreadsheet protect a label such as MAR12,** which Excel may read as a date? That would
-  put a visible ' before every label that has a digit.
-
 ## Using it
 
 The page opens on a practice tray, whose pictures you can judge on the screen. For real amber, switch
@@ -43,6 +25,29 @@ to **My tray**, list your pieces, and choose a reference for each line between t
 
 Each tray is saved in the browser. If it can't be, the page says so until it has been, and asks before
 you leave. You can download the grades as CSV, and your own tray as a backup.
+
+## Checking the grades
+
+A graded piece can have two marks, which follow from the tray as it stands. They're on the board, on its
+card and in the spreadsheet's last two columns. References and ungraded pieces have none.
+
+- **Confirmed.** It's firm against each of its grade's references: whichever one comparison is left out
+  of those that still count, the rest still put it on that side, directly or by a chain.
+- **Borderline** with a neighboring grade. Some answer between it and the reference that divides them,
+  even a withdrawn one, said that they look the same or put it on the other side.
+
+**Check the grades** starts a round, which asks each piece beside each reference that it isn't firm
+against, unless one of them is away. It goes by reference, clearest first, and then by when the pieces
+were added. "Ask me later" puts a pair last.
+
+- The round is blind: it shows the pair and how many are left, and no grade, earlier answer or conflict.
+- Each answer is an ordinary comparison, listed as a "Check". It withdraws nothing, and isn't a repeat.
+- The round ends when no pair is left, or at "Stop checking", a reload or a switch of trays.
+- Undo takes back a check and asks it again, reopening the round if need be. Undoing anything else ends
+  the round.
+
+While any grade is unconfirmed, the idle bench says how many. Beside an ordinary question, the bench says
+if a line has no reference or the ladder is out of order.
 
 ## The rules, and what's proved
 
@@ -111,6 +116,18 @@ These are only tested:
 - Mending a tray that an earlier version saved with a label or a name used twice.
 
 The largest tray that's tested has 500 pieces. There, an answer took about a quarter of a second.
+
+## Settled by the owner
+
+- **Not every piece on a circle of answers loses its grade.** Say that A was called clearer than the
+  first reference, and then cloudier. If B is then called cloudier than A but clearer than that
+  reference, B is graded Clear, in the spreadsheet too, and its own conflict appears only if A's is
+  settled against it. It takes two slips for such a grade to be wrong.
+- **"Clear" and "clear" are allowed as two grades,** though a spreadsheet's filter would join them.
+- **Two tabs can't be used within the same few milliseconds.** One change would be lost, with no warning.
+- **A saved tray that can't be read isn't offered as a download.** The page says that it can't be read,
+  and starts afresh. The browser keeps the text, but only a developer could get at it.
+- **The spreadsheet doesn't protect a label such as MAR12,** which Excel may read as a date.
 
 ## Where the brief was silent
 
