@@ -74,6 +74,40 @@ fn is_reported(conflicts: [Chain], link: Link) -> Bool {
   conflicts.any(circle => circle.last()?.comparison.agrees_with(link.comparison) else false)
 }
 
+// A search is slow, and most links need none. One can close a circle only if earlier links lead to
+// it and on from it, and it isn't just an earlier one again, as a check usually is.
+fn may_close_a_circle(earlier: [Link], link: Link) -> Bool {
+  earlier.any(other => other.to == link.from)
+    and earlier.any(other => other.from == link.to)
+    and not earlier.any(other => says_the_same(other, link))
+}
+
+fn says_the_same(one: Link, other: Link) -> Bool {
+  one.from == other.from and one.to == other.to and one.is_strict() == other.is_strict()
+}
+
+proof fn no_search_is_wrongly_skipped(earlier: [Link], link: Link, chain: Chain) {
+  require has_no_circle(earlier) and is_circle(chain, earlier + [link])
+  claim may_close_a_circle(earlier, link)
+
+  prove not is_circle(chain, earlier)
+
+  at = chain.find(link) else return
+
+  // Its neighbors on the circle lead to it and on from it.
+  prove earlier.has(chain[if at == 0 { chain.size - 1 } else { at - 1 }])
+  prove earlier.has(chain[if at == chain.size - 1 { 0 } else { at + 1 }])
+
+  // An earlier link that said the same would have closed this circle already.
+  if earlier.first_where(other => says_the_same(other, link)) is some(twin) {
+    older = chain.map(other => if other == link { twin } else { other })
+    prove every i in 0..chain.size { says_the_same(older[i], chain[i]) and earlier.has(older[i]) }
+    prove is_strict(older)
+    prove is_chain(older, earlier, older[0].from, older[0].from)
+    prove is_circle(older, earlier)
+  }
+}
+
 // The chain of earlier links that this one contradicts, if there is one.
 fn way_back(earlier: [Link], link: Link) -> Chain? {
   proved require has_no_circle(earlier)
@@ -82,6 +116,14 @@ fn way_back(earlier: [Link], link: Link) -> Chain? {
   }
 
   claim if result is none { has_no_circle(earlier + [link]) }
+
+  if not may_close_a_circle(earlier, link) {
+    prove every chain: Chain { not is_circle(chain, earlier + [link]) } by {
+      if is_circle(chain, earlier + [link]) { no_search_is_wrongly_skipped(earlier, link, chain) }
+    }
+
+    return none
+  }
 
   reach = explore(earlier, link.to, :opaque)
   if reach.get(link.from) is some(chain) and (link.is_strict() or is_strict(chain)) { return chain }

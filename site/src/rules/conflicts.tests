@@ -22,6 +22,11 @@ test "one slip is one conflict, however often it's made and whatever follows" {
   expect conflicts_in("1<2 2<1 1>2 1<3 3<2") == [[1, 2]]
 }
 
+test "an answer that's given again is no conflict, unless it changes to or from a tie" {
+  expect conflicts_in(each("1<2 2<3 3<4 2<3", "1<2 2=3 3<4 3=2")).is_empty()
+  expect conflicts_in(each("1<2 2<3 3<4 2=3", "1<2 2=3 3<4 2<3")) == [[2, 4]]
+}
+
 test "separate slips are separate conflicts" {
   expect conflicts_in("1<2 3<4 4<3 2<1") == [[2, 3], [1, 4]]
 }
