@@ -54,11 +54,11 @@ pub fn links_of(comparisons: [Comparison]) -> List<Link> {
 // The pieces that a search has reached, each with the chain that joins it to the start.
 pub type Reach = Map<PieceId, Chain>
 
-fn Link.near_end(self, toward: Toward) -> PieceId {
+pub fn Link.near_end(self, toward: Toward) -> PieceId {
   if toward == :opaque { @from } else { @to }
 }
 
-fn Link.far_end(self, toward: Toward) -> PieceId {
+pub fn Link.far_end(self, toward: Toward) -> PieceId {
   if toward == :opaque { @to } else { @from }
 }
 
