@@ -16,6 +16,11 @@ pub fn Link.is_strict(self) -> Bool { @comparison.verdict != :alike }
 // A strict chain shows that its first piece is clearer than its last, and not just as clear.
 pub fn is_strict(chain: [Link]) -> Bool { chain.any(link => link.is_strict()) }
 
+// The same, for a proof's chain, which may be longer than any that code can hold.
+pub spec fn has_strict_link(chain: [Link]) -> Bool {
+  any link in chain { link.is_strict() }
+}
+
 pub spec fn is_chain(chain: [Link], links: [Link], from: PieceId, to: PieceId) -> Bool {
   if chain.is_empty() { return from == to }
 
@@ -146,7 +151,7 @@ pub proof fn chain_is_sound(
   require is_chain(chain, links, from, to)
   require every link in chain { is_right(link.comparison, truth) }
   claim cloudiness(truth, from) <= cloudiness(truth, to)
-  claim if is_strict(chain) { cloudiness(truth, from) < cloudiness(truth, to) }
+  claim if has_strict_link(chain) { cloudiness(truth, from) < cloudiness(truth, to) }
 
   if chain.size > 0 { chain_is_sound(chain[1..], links, chain[0].to, to, truth) }
 }

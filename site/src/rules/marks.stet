@@ -1,10 +1,10 @@
 // How far each grade can be trusted. The marks are worked out from the grades, and never the other
 // way round, so they can't give or take one.
-import ./chains { Chain, Toward }
 import ./comparison { Comparison, PieceId, Truth, cloudiness, is_right }
-import ./deciders { Deciders, find_deciders, leaves_out }
+import ./firmness { a_firm_side_is_right, are_not_firm, search_each, slots_not_firm }
 import ./grading { standing_of }
 import ./survey { Survey }
+import ./tray { Tray }
 
 pub data Marks {
   // The slots of its grade's references that the piece isn't firm against, clearer first.
@@ -15,21 +15,6 @@ pub data Marks {
 
 pub fn Marks.is_confirmed(self) -> Bool { @not_firm.is_empty() }
 
-// The ticket's rule: whichever comparison is left out, the rest still put the piece on its grade's
-// side of the reference in this slot.
-pub spec fn is_firm(survey: Survey, id: PieceId, grade: Int, slot: Int) -> Bool {
-  every number: Int {
-    any chain: Chain {
-      leaves_out(chain, number)
-        and if slot < grade {
-          survey.shows_beyond(chain, slot, id)
-        } else {
-          survey.shows_within(chain, slot, id)
-        }
-    }
-  }
-}
-
 // Whether any answer, even a withdrawn one, didn't call the first of the two the clearer.
 spec fn was_doubted(log: [Comparison], clearer: PieceId?, cloudier: PieceId?) -> Bool {
   any made in log {
@@ -38,63 +23,59 @@ spec fn was_doubted(log: [Comparison], clearer: PieceId?, cloudier: PieceId?) ->
   }
 }
 
-spec fn are_marks_for(marks: Marks, survey: Survey, id: PieceId, grade: Int) -> Bool {
-  (log, references) = (survey.tray.comparisons, survey.tray.references)
-  (every slot: Int {
-    marks.not_firm.has(slot)
-      == (0 <= slot < references.size
-        and grade - 1 <= slot <= grade
-        and not is_firm(survey, id, grade, slot))
-  })
-    and every other: Int {
-      marks.borderline.has(other)
-        == ((0 <= other and other == grade - 1 and was_doubted(log, references[other], id))
-          or (other <= references.size
-            and other == grade + 1
-            and was_doubted(log, id, references[grade])))
-    }
+spec fn are_borderline(grades: [Int], tray: Tray, id: PieceId, grade: Int) -> Bool {
+  (log, references) = (tray.comparisons, tray.references)
+  clearer = grade > 0 and was_doubted(log, references[grade - 1], id)
+  cloudier = grade < references.size and was_doubted(log, id, references[grade])
+  grades == (if clearer { [grade - 1] } else { [] }) + (if cloudier { [grade + 1] } else { [] })
 }
 
-// The marks of each graded piece, in the order that the pieces were added.
+spec fn are_marks_for(marks: Marks, survey: Survey, id: PieceId) -> Bool {
+  standing_of(survey, id) is :graded(grade)
+    and are_not_firm(marks.not_firm, survey, id, grade)
+    and are_borderline(marks.borderline, survey.tray, id, grade)
+}
+
+// The marks of each graded piece. No other piece has any.
 pub fn marks_of(survey: Survey) -> Map<PieceId, Marks> {
   claim every id: PieceId {
     result.has(id) == (survey.tray.pieces.has(id) and standing_of(survey, id) is :graded(_))
   }
 
-  claim every id, marks in result {
-    standing_of(survey, id) is :graded(grade) and are_marks_for(marks, survey, id, grade)
-  }
+  claim every id, marks in result { are_marks_for(marks, survey, id) }
 
   (beyond, within) = (search_each(survey, :opaque), search_each(survey, :clear))
   doubted = doubted_orders(survey.tray.comparisons)
   var all = Map<PieceId, Marks>()
   for id, _ in survey.tray.pieces {
+    invariant every done, marks in all { are_marks_for(marks, survey, done) }
+
     :graded(grade) = standing_of(survey, id) else continue
-    var marks = Marks { not_firm: [], borderline: [] }
-    if survey.tray.references.get(grade - 1) is some(some(clearer)) {
-      if not has_no_decider(beyond[grade - 1], id) { marks.not_firm.push(grade - 1) }
-      if doubted.has((clearer, id)) { marks.borderline.push(grade - 1) }
+    all[id] = Marks {
+      not_firm: slots_not_firm(survey, beyond, within, id, grade),
+      borderline: close_grades(survey.tray, doubted, id, grade),
     }
-
-    if survey.tray.references.get(grade) is some(some(cloudier)) {
-      if not has_no_decider(within[grade], id) { marks.not_firm.push(grade) }
-      if doubted.has((id, cloudier)) { marks.borderline.push(grade + 1) }
-    }
-
-    all[id] = marks
   }
 
   all
 }
 
-fn search_each(survey: Survey, toward: Toward) -> List<Deciders> {
-  survey.tray.references.map(reference => {
-    if reference is some(start) { find_deciders(survey.trusted, start, toward) } else { Deciders() }
-  })
-}
+fn close_grades(
+  tray: Tray,
+  doubted: Set<(PieceId, PieceId)>,
+  id: PieceId,
+  grade: Int,
+) -> List<Int> {
+  var grades = List<Int>()
+  if tray.references.get(grade - 1) is some(some(clearer)) and doubted.has((clearer, id)) {
+    grades.push(grade - 1)
+  }
 
-fn has_no_decider(found: Deciders, id: PieceId) -> Bool {
-  found.get(id) is some(numbers) and numbers.is_empty()
+  if tray.references.get(grade) is some(some(cloudier)) and doubted.has((id, cloudier)) {
+    grades.push(grade + 1)
+  }
+
+  grades
 }
 
 // Has (one, other) if some answer for that pair didn't call `one` the clearer.
@@ -134,4 +115,10 @@ pub proof fn one_slip_never_spoils_a_confirmed_grade(
   claim grade == references.size
     or (references[grade] is some(cloudier)
       and cloudiness(truth, id) <= cloudiness(truth, cloudier))
+
+  if grade > 0 {
+    a_firm_side_is_right(survey, id, grade, grade - 1, slip, truth)
+  }
+
+  if grade < references.size { a_firm_side_is_right(survey, id, grade, grade, slip, truth) }
 }

@@ -1,6 +1,8 @@
 // A survey is what a tray's comparisons show: which of them conflict, and which side of each
 // reference the rest put each piece on.
-import ./chains { Chain, Link, Reach, Toward, explore, is_chain, is_strict, links_of }
+import ./chains {
+  Chain, Link, Reach, Toward, explore, has_strict_link, is_chain, is_strict, links_of,
+}
 import ./comparison { Comparison, PieceId, Truth, is_right }
 import ./conflicts { find_conflicts, has_no_circle, is_circle, is_disputed, passes_through }
 import ./tray { Tray }
@@ -177,4 +179,36 @@ pub fn Survey.within(self, slot: Int, id: PieceId) -> Chain? {
   }
 
   reach.get(id)
+}
+
+// Once a piece is known to be cloudier than a reference, every chain between them shows it, since a
+// chain of nothing but ties would close a circle.
+pub proof fn any_chain_shows_beyond(survey: Survey, chain: [Link], slot: Int, id: PieceId) {
+  require survey.beyond(slot, id) is not none
+  require survey.tray.references.get(slot) is some(some(reference))
+    and is_chain(chain, survey.trusted, reference, id)
+  claim has_strict_link(chain)
+
+  reach = survey.toward_opaque[slot]
+  if survey.tray.references[slot] is some(reference) and not has_strict_link(chain) {
+    prove not is_circle(reach[reference], survey.trusted)
+    ties_run_both_ways(survey, reach, chain, reference, id)
+  }
+}
+
+proof fn ties_run_both_ways(
+  survey: Survey,
+  reach: Reach,
+  ties: [Link],
+  from: PieceId,
+  to: PieceId,
+) {
+  require every link in survey.trusted { chains.is_followed(reach, link, :opaque) }
+  require is_chain(ties, survey.trusted, from, to) and not has_strict_link(ties)
+  require reach.has(to) and is_strict(reach[to])
+  claim reach.has(from) and is_strict(reach[from])
+
+  if ties.is_empty() { return }
+  ties_run_both_ways(survey, reach, ties[1..], ties[0].to, to)
+  prove survey.trusted.has(Link { from: ties[0].to, to: from, comparison: ties[0].comparison })
 }
