@@ -107,7 +107,9 @@ view Progress() {
   if total == 0 { return }
 
   <label class="progress">
-    "{graded} of {total} graded" <progress value={graded} max={total}></progress>
+    <span>"{graded} of {total} graded"</span>
+    <span class="confirmed">"{desk.confirmed} confirmed"</span>
+    <progress value={graded} max={total}></progress>
   </label>
 }
 

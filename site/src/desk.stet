@@ -7,6 +7,7 @@ import ./rules/board { lay_out }
 import ./rules/changes { Change }
 import ./rules/comparison { PieceId }
 import ./rules/ladder
+import ./rules/marks { marks_of }
 import ./rules/mending { read_saved }
 import ./rules/practice { practice_tray }
 import ./rules/survey { Survey }
@@ -41,6 +42,8 @@ pub live tray = if @shelf == :own { @saved_own.value } else { @saved_practice.va
 pub live is_unreadable = @shelf == :own and @saved_own.is_unreadable
 pub live survey = Survey(@tray)
 pub live board = lay_out(@survey)
+pub live marks = marks_of(@survey)
+pub live confirmed = @marks.count((_, piece) => piece.is_confirmed())
 pub live wrong_gaps = ladder.wrong_gaps(@survey)
 pub live can_undo = @history.can_undo()
 pub live can_redo = @history.can_redo()

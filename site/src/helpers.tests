@@ -29,6 +29,20 @@ pub fn column(tab: BrowserTab, grade: Int) -> List<Text> {
 
 pub fn ungraded(tab: BrowserTab) -> List<Text> { tab.texts(css(".ungraded .label")) }
 
+// The marks on the board, as in "P5 Confirmed Borderline with Milky".
+pub fn marked(tab: BrowserTab) -> List<Text> {
+  tab.texts(css(".tile:has(.mark)")).map(tile => tile.words().list().join(" "))
+}
+
+// The lines of the spreadsheet, without their quotes.
+pub fn spreadsheet(tab: BrowserTab) -> List<Text> {
+  tab.click("Download or start over")
+  tab.click("Download the grades")
+  tab.click("Close")
+  latest = tab.downloads().last() else panic("the grades are downloaded")
+  latest.text().replace(`"`, "").lines().map(line => Text(line))
+}
+
 // The comparisons that are listed inside an element.
 pub fn evidence_in(tab: BrowserTab, selector: Str) -> List<Text> {
   tab.texts(css("{selector} .says"))

@@ -1,6 +1,7 @@
 // The phrases that several parts of the page share.
 import ./rules/comparison { Comparison, Occasion, PieceId }
 import ./rules/grading { Finding, Standing }
+import ./rules/marks { Marks }
 import ./rules/tray { Tray }
 
 // Lists words as "A", "A or B", or "A, B or C".
@@ -27,6 +28,15 @@ pub fn standing(tray: Tray, shown: Standing) -> Text {
   }
 }
 
+// The grades that a piece is borderline with, clearer first.
+pub fn borderline_grades(tray: Tray, marks: Marks) -> List<Text> {
+  marks.borderline.map(grade => Text(tray.grades[grade]))
+}
+
+pub fn reference(tray: Tray, slot: Int) -> Text {
+  tray.pieces[tray.references[slot] else panic("only a filled slot is named")].label
+}
+
 // Says a comparison from the side of its left piece, as in "BA-41 is cloudier than BA-12".
 pub fn judgment(tray: Tray, made: Comparison) -> Text {
   relation = match made.verdict {
@@ -46,12 +56,12 @@ pub table occasion(shown: Occasion) -> Str {
 
 // Says what a finding means for a piece's grade, as in "Cloudier than BA-31, so it's Opaque".
 pub fn finding(tray: Tray, found: Finding) -> Text {
-  reference = tray.pieces[tray.references[found.slot] else panic("a finding has a reference")].label
+  label = reference(tray, found.slot)
   if found.is_beyond {
     or_more = if found.slot + 1 < tray.references.size { " or cloudier" } else { "" }
-    "Cloudier than {reference}, so it's {tray.grades[found.slot + 1]}{or_more}"
+    "Cloudier than {label}, so it's {tray.grades[found.slot + 1]}{or_more}"
   } else {
     or_more = if found.slot > 0 { " or clearer" } else { "" }
-    "At least as clear as {reference}, so it's {tray.grades[found.slot]}{or_more}"
+    "At least as clear as {label}, so it's {tray.grades[found.slot]}{or_more}"
   }
 }

@@ -28,10 +28,10 @@ pub fn honest_verdict(left: Int, right: Int) -> Verdict {
   if left < right { :left_clearer } else if left == right { :alike } else { :right_clearer }
 }
 
-// A tray of the pieces 1 to 9, labeled P1 to P9. Its references are 1, 2, 3 and 4, in that order.
-pub fn tray_with(script: Str) -> Tray {
+// A tray of the pieces from 1 on, labeled P1 and so on. Its references are 1, 2, 3 and 4, in order.
+pub fn tray_with(script: Str, size: Int = 9) -> Tray {
   var made = Tray()
-  for id in 1..=9 { made.add_piece(Piece { label: "P{id}" }) }
+  for id in 1..=size { made.add_piece(Piece { label: "P{id}" }) }
   for slot in 0..4 { made.change_ladder(:set_reference(slot, slot + 1)) }
   for answer in judged(script) {
     made.record(answer.left, answer.right, answer.verdict, :first_look)

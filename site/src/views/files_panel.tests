@@ -1,6 +1,6 @@
 import json
 import test_tabs { BrowserTab, css, open_tab }
-import /site/src/helpers { answer, column, open_on, open_with, prompt }
+import /site/src/helpers { answer, column, open_on, open_with, prompt, spreadsheet }
 import /site/src/rules/helpers as rules
 
 with test_tabs
@@ -22,14 +22,15 @@ test "the spreadsheet gives a grade only to a piece that has one" {
   tab.click("Download or start over")
   tab.click("Download the grades")
   lines = tab.downloads()[0].text().replace(`"`, "").lines().map(line => Text(line))
-  expect lines.size == 10 and lines[0] == "Label,Note,Grade,Status,Evidence"
+  expect lines.size == 10
+    and lines[0] == "Label,Note,Grade,Status,Evidence,Confirmed,Borderline with"
   expect tab.downloads()[0].body.starts_with("\u{feff}")
   expect lines[4..9] == [
-    "P4,,,Reference between Milky and Opaque,",
-    "P5,,Cloudy,Graded,#1 P5 is cloudier than P2; #2 P5 is clearer than P3",
-    "P6,,,Milky to Opaque,",
-    "P7,,,In conflict,",
-    "P8,,,Not placed,",
+    "P4,,,Reference between Milky and Opaque,,,",
+    "P5,,Cloudy,Graded,#1 P5 is cloudier than P2; #2 P5 is clearer than P3,No,",
+    "P6,,,Milky to Opaque,,,",
+    "P7,,,In conflict,,,",
+    "P8,,,Not placed,,,",
   ]
 }
 
@@ -41,7 +42,20 @@ test "the spreadsheet's evidence is the whole of each chain, and nothing withdra
   tab.click("Download the grades")
   row = tab.downloads()[0].text().replace(`"`, "").lines().map(line => Text(line))[5]
   expect row
-    == "P5,,Cloudy,Graded,#2 P6 is cloudier than P2; #3 P5 looks the same as P6; #6 P5 is clearer than P7; #5 P7 is clearer than P3"
+    == "P5,,Cloudy,Graded,#2 P6 is cloudier than P2; #3 P5 looks the same as P6; #6 P5 is clearer than P7; #5 P7 is clearer than P3,No,"
+}
+
+test "the spreadsheet's last two columns have the marks" {
+  var tray = rules.tray_with("1<2 2<3 3<4 5>2 5=3 5=3 6<2 6>3 6>2 6<3 7<1 7<1")
+  for number in [7, 8] { tray.set_withdrawn(number, true) }
+  rows = spreadsheet(open_on(tray)).map(line => line.split(',').list().map(cell => Text(cell)))
+  expect rows[4..9].map(row => (row[0], row[5], row[6])) == [
+    ("P4", "", ""),
+    ("P5", "Yes", "Milky"),
+    ("P6", "No", "Hazy; Milky"),
+    ("P7", "Yes", ""),
+    ("P8", "", ""),
+  ]
 }
 
 test "a backup is restored, and downloads again just as it was" {

@@ -81,6 +81,9 @@ h2 { font-size: 1.15rem; overflow-wrap: anywhere }
 .tile :global(.stone) { width: 3.7rem; filter: drop-shadow(0 2px 2px #4a240040) }
 .label { font-size: 0.8rem; font-weight: 600; line-height: 1.2; overflow-wrap: anywhere }
 .tile small { font-size: 0.72rem; line-height: 1.2; color: var(--muted-foreground) }
+.tile .mark { max-width: 100%; padding: 0.05rem 0.25rem; border-radius: 5px; font-size: 0.68rem; overflow-wrap: anywhere }
+.tile .confirmed { background: light-dark(#dcefd6, #24391f); color: light-dark(#1f5420, #b5e3a8); font-weight: 600 }
+.tile .borderline { border: 1px dashed var(--brass); color: var(--foreground) }
 
 .tile.on-bench { background: #f7b33330; box-shadow: inset 0 0 0 2px #e99a0b }
 .reference.on-bench { border-color: #ffc453; box-shadow: 0 0 0 3px #f7b33380, 0 0 1.4rem #f7b333 }

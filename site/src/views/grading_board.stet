@@ -145,18 +145,36 @@ view Reference(slot: Int, card: Card?) {
 }
 
 view Tile(card: Card) {
+  live is_confirmed = desk.marks.get(card.id)?.is_confirmed() == true
+  live borderline = wording.listed(
+    desk.marks.get(card.id).map(marks => wording.borderline_grades(desk.tray, marks)) else [],
+    "and",
+  )
+
   <button
     class="plain tile"
     class.in-conflict={card.standing == :in_conflict}
     class.on-bench={sitting.is_on_bench(card.id)}
-    aria-label="{card.piece.label}, {wording.standing(desk.tray, card.standing)}"
+    aria-label={tile_name(card, @is_confirmed, @borderline)}
     on.click={dialogs.open(:piece(card.id))}
   >
     <Stone card={card} cloudiness={cloudiness_on_board(card, desk.tray.grades.size)}/>
     <span class="label">{card.piece.label}</span>
+    if @is_confirmed { <small class="mark confirmed">"Confirmed"</small> }
+    if not @borderline.is_empty() {
+      <small class="mark borderline">"Borderline with {@borderline}"</small>
+    }
     if card.piece.is_away { <small>"Away"</small> }
     if card.standing is not :graded(_) {
       <small>{wording.standing(desk.tray, card.standing)}</small>
     }
   </button>
+}
+
+// What a screen reader calls a tile.
+fn tile_name(card: Card, is_confirmed: Bool, borderline: Str) -> Text {
+  var name = "{card.piece.label}, {wording.standing(desk.tray, card.standing)}"
+  if is_confirmed { name.add(", confirmed") }
+  if not borderline.is_empty() { name.add(", borderline with {borderline}") }
+  name
 }

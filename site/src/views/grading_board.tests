@@ -1,5 +1,5 @@
 import test_tabs { BrowserTab, css, wait }
-import /site/src/helpers { answer, column, evidence_in, open_with, prompt, ungraded }
+import /site/src/helpers { answer, column, evidence_in, marked, open_with, prompt, ungraded }
 
 with test_tabs
 
@@ -110,4 +110,13 @@ test "a move within a column says why nothing changed" {
   tab.press("space")
   expect tab.is_visible("Pieces stay in the order that they were added.")
   expect column(tab, 0) == ["P5", "P6"]
+}
+
+test "the marks are in words, for a screen reader too, and the confirmed are counted" {
+  tab = open_with("1<2 2<3 3<4 5>2 5=3 5=3 6<1 6<1 7=2 8>4")
+  expect marked(tab)
+    == ["P6 Confirmed", "P7 Borderline with Cloudy", "P5 Confirmed Borderline with Milky"]
+  expect tab.is_visible("P5, Cloudy, confirmed, borderline with Milky")
+    and tab.is_visible("P8, Opaque")
+  expect tab.texts(css(".progress span")) == ["4 of 5 graded", "2 confirmed"]
 }

@@ -3,4 +3,7 @@
 .summary > div { flex: 1 1 8rem; margin-inline-start: 0.4rem; overflow-wrap: anywhere }
 .standing { font: 600 1.25rem var(--font-heading); color: var(--primary-text) }
 
+.marks { display: grid; gap: 0.35rem; margin: 0; padding: 0.6rem 0.8rem; border: 1px solid var(--rule); border-radius: var(--radius); font-size: 0.88rem; list-style: none; overflow-wrap: anywhere }
+.marks li { margin: 0 }
+
 .finding h3 { margin: 0 0 0.35rem; font: 600 0.9rem var(--font-sans); overflow-wrap: anywhere }

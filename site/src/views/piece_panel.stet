@@ -28,11 +28,36 @@ pub view PiecePanel(id: PieceId) {
       <GradeNow id={id}/>
     </div>
     <ConflictsOf id={id}/>
+    <MarksOf card={card}/>
     if card.standing is not (:reference(_) | :in_conflict) {
       <Findings findings={grading.grounds(desk.survey, id)}/>
     }
     if desk.tray.pieces.size > 1 { <CompareWith id={id}/> }
   </Panel>
+}
+
+view MarksOf(card: Card) {
+  :graded(grade) = card.standing else return
+  marks = desk.marks.get(card.id) else return
+
+  <ul class="marks">
+    <li>
+      if marks.is_confirmed() {
+        <b>"Confirmed. "</b>
+        "Whichever one comparison is left out, the rest still give it this grade."
+      } else {
+        references = marks.not_firm.map(slot => wording.reference(desk.tray, slot))
+        <b>"Not confirmed. "</b>
+        "It isn't firm against {wording.listed(references, "or")}: a single comparison decides which side it's on."
+      }
+    </li>
+    for other in marks.borderline {
+      <li>
+        <b>"Borderline with {desk.tray.grades[other]}. "</b>
+        "An answer beside {wording.reference(desk.tray, min(grade, other))} said that they look the same, or put it on the other side. That counts even if it was withdrawn."
+      </li>
+    }
+  </ul>
 }
 
 pub view GradeNow(id: PieceId, hunch: Int? = none) {

@@ -1,5 +1,5 @@
 import test_tabs { css }
-import /site/src/helpers { answer, column, evidence_in, open_with, prompt }
+import /site/src/helpers { answer, column, evidence_in, marked, open_with, prompt }
 
 with test_tabs
 
@@ -54,4 +54,33 @@ test "a piece that was put off can be taken up again" {
   tab.click("P5, Not placed")
   tab.click("Grade it now")
   expect prompt(tab) == "Hold P5 beside P3"
+}
+
+test "a card explains its marks, and names each reference that it isn't firm against" {
+  tab = open_with("1<2 2<3 3<4 5>2 5=3 5=3 6>1 6<2 7>2")
+  tab.click(css(".tile .label", text: "P5"))
+  expect tab.texts(css(".marks li")) == [
+    "Confirmed. Whichever one comparison is left out, the rest still give it this grade.",
+    "Borderline with Milky. An answer beside P3 said that they look the same, or put it on the other side. That counts even if it was withdrawn.",
+  ]
+
+  tab.click("Close")
+  tab.click("P6, Hazy")
+  expect tab.texts(css(".marks li")) == [
+    "Not confirmed. It isn't firm against P1 or P2: a single comparison decides which side it's on.",
+  ]
+
+  tab.click("Close")
+  tab.click("P7, Cloudy to Opaque")
+  expect tab.count(css(".marks")) == 0
+}
+
+test "withdrawing one of two answers takes the mark and leaves the grade, until it's restored" {
+  tab = open_with("1<2 2<3 3<4 5>2 5<3 6<1 7>1 7<2 6<1 7>1 5>2 7<2 5<3")
+  tab.click("P6, Clear, confirmed")
+  tab.click("Withdraw #6")
+  expect tab.has_text(css(".marks"), "It isn't firm against P1:")
+  expect column(tab, 0) == ["P6"] and marked(tab) == ["P7 Confirmed", "P5 Confirmed"]
+  for target in ["Close", "Comparisons", "Restore #6", "Board"] { tab.click(target) }
+  expect marked(tab) == ["P6 Confirmed", "P7 Confirmed", "P5 Confirmed"]
 }
