@@ -52,6 +52,7 @@ pub table occasion(shown: Occasion) -> Str {
   :first_look  => "First look"
   :repeat      => "Repeat"
   :second_look => "Second look"
+  :check       => "Check"
 }
 
 // Says what a finding means for a piece's grade, as in "Cloudier than BA-31, so it's Opaque".

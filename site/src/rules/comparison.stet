@@ -6,8 +6,8 @@ pub type PieceId = Int
 pub type Verdict = left_clearer | alike | right_clearer
 
 // Why the two pieces were compared. A second look overrules the earlier answers for its pair, and a
-// repeat doesn't, since its job is to catch a disagreement.
-pub type Occasion = first_look | repeat | second_look
+// repeat or a check doesn't, since its job is to catch a disagreement.
+pub type Occasion = first_look | repeat | second_look | check
 
 pub data Comparison {
   key number: Int,

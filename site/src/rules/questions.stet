@@ -4,6 +4,7 @@ import ./comparison { Comparison, Occasion, PieceId }
 import ./conflicts { is_disputed }
 import ./grading { standing_of }
 import ./ladder { Rung }
+import ./marks { Marks }
 import ./survey { Survey }
 import ./tray { Tray }
 
@@ -14,7 +15,7 @@ const remembered_answers = 3
 
 // `place` narrows down the piece on the left, and `chosen` is a pair that the grader picked
 // herself.
-pub type Purpose = place | check_ladder | repeat | second_look | chosen
+pub type Purpose = place | check_ladder | repeat | second_look | chosen | check_grade
 
 pub data Question { left: PieceId, right: PieceId, purpose: Purpose }
 
@@ -22,6 +23,7 @@ pub fn Question.occasion(self) -> Occasion {
   match @purpose {
     :repeat => :repeat
     :second_look => :second_look
+    :check_grade => :check
     :place | :check_ladder | :chosen => :first_look
   }
 }
@@ -92,6 +94,44 @@ pub fn placing(survey: Survey, id: PieceId, hunch: Int? = none) -> Question? {
 
   nearest = try useful.min_by(rung => (rung.slot - aim).abs())
   Question { left: id, right: nearest.id, purpose: :place }
+}
+
+// The pairs that a round of checks has left to ask. Each reference's come together, so that she can
+// keep it in her hand.
+pub fn checks(tray: Tray, graded: Map<PieceId, Marks>) -> List<Question> {
+  claim every asked: Question {
+    result.has(asked)
+      == any slot in 0..tray.references.size { needs_check(tray, graded, slot, asked) }
+  }
+
+  var due = List<Question>()
+  for slot, reference in tray.references {
+    right = reference else continue
+    due.append(checks_beside(tray, graded, slot, right))
+  }
+
+  due
+}
+
+spec fn needs_check(tray: Tray, graded: Map<PieceId, Marks>, slot: Int, asked: Question) -> Bool {
+  asked.purpose == :check_grade
+    and tray.references[slot] == asked.right
+    and graded.get(asked.left) is some(marks)
+    and marks.not_firm.has(slot)
+    and tray.pieces.get(asked.left) is some(piece)
+    and not piece.is_away
+    and not tray.pieces[asked.right].is_away
+}
+
+fn checks_beside(
+  tray: Tray,
+  graded: Map<PieceId, Marks>,
+  slot: Int,
+  reference: PieceId,
+) -> List<Question> {
+  tray.pieces.keys()
+    .filter(id => graded.get(id)?.not_firm.has(slot) == true and are_at_hand(tray, id, reference))
+    .map(id => Question { left: id, right: reference, purpose: :check_grade })
 }
 
 fn is_repeat_due(log: [Comparison]) -> Bool {

@@ -1,5 +1,6 @@
 import ./comparison { Verdict }
 import ./helpers { honest_verdict, tray_with }
+import ./marks { marks_of }
 import ./piece { Piece }
 
 const confirmed = "1<2 2<3 3<4"
@@ -109,4 +110,67 @@ test "the questions run out, however carelessly they're answered" (answers: [Ver
   }
 
   expect agenda(Survey(tray), none).is_empty()
+}
+
+fn checks_for(tray: Tray) -> List<(PieceId, PieceId)> {
+  checks(tray, marks_of(Survey(tray))).map(asked => (asked.left, asked.right))
+}
+
+const tray_a = "{confirmed} 5>2 5<3 6<1 7>1 7<2"
+
+test "checks go by reference, clearest first, and then by when the pieces were added" {
+  expect checks_for(tray_with(tray_a)) == [(6, 1), (7, 1), (5, 2), (7, 2), (5, 3)]
+  var tray = tray_with("7<9 6<9 7>8 6>8 5>9 5<3")
+  tray.change_ladder(:set_reference(0, 8))
+  tray.change_ladder(:set_reference(1, 9))
+  expect checks_for(tray) == [(6, 8), (7, 8), (5, 9), (6, 9), (7, 9), (5, 3)]
+}
+
+test "no check is asked of a piece or a reference that's away" {
+  var tray = tray_with(tray_a)
+  tray.describe_piece(2, Piece { label: "Lent", is_away: true })
+  expect checks_for(tray) == [(6, 1), (7, 1), (5, 3)]
+  tray.describe_piece(6, Piece { label: "Lost", is_away: true })
+  expect checks_for(tray) == [(7, 1), (5, 3)]
+}
+
+test "a check withdraws nothing, and isn't counted as a repeat" {
+  var tray = tray_with(tray_a)
+  tray.record(6, 1, each(Verdict.all), :check)
+  expect tray.comparisons[..8] == tray_with(tray_a).comparisons
+  expect steadiness(tray.comparisons) == Steadiness { repeats: 0, agreed: 0 }
+}
+
+test "honest checks confirm every grade, and change none" (pieces: [Cloudiness; 5]) {
+  truth = [2, 4, 6, 8] + pieces.map(cloudiness => Int(cloudiness))
+  var tray = tray_with("")
+  answer_all(edit tray, truth)
+  for _ in 0..checks_for(tray).size {
+    (left, right) = checks_for(tray).first() else break
+    tray.record(left, right, honest_verdict(truth[left - 1], truth[right - 1]), :check)
+  }
+
+  expect_true_grades(tray, truth)
+  expect marks_of(Survey(tray)).count((_, marks) => marks.is_confirmed()) == 5
+}
+
+test "a pair is asked once more if a conflict takes away the chain that its check backed up" {
+  expect checks_for(tray_with("{confirmed} 5=3 6=3 5>2")) == [(6, 2), (5, 3), (6, 3)]
+  expect checks_for(tray_with("{confirmed} 5=3 6=3 5>2 6<2")) == [(5, 2), (5, 3)]
+}
+
+test "a round ends, with no pair asked more than twice, however carelessly it's answered" (
+  pieces: [Cloudiness; 5],
+  answers: [Verdict; 20],
+) {
+  var tray = tray_with(""), asked = Map<(PieceId, PieceId), Int>()
+  answer_all(edit tray, [2, 4, 6, 8] + pieces.map(cloudiness => Int(cloudiness)))
+  for verdict in answers {
+    (left, right) = checks_for(tray).first() else break
+    asked.get_or_insert((left, right), 0) += 1
+    expect asked[(left, right)] <= 2
+    tray.record(left, right, verdict, :check)
+  }
+
+  expect checks_for(tray).is_empty()
 }

@@ -119,7 +119,7 @@ fn reason(question: Question, left: Card) -> Text {
     :check_ladder => "Both are references. This checks that they're in order."
     :second_look => "Take your time. This overrules any other answer for the pair."
     // A repeat is only a fair test if it isn't announced.
-    :repeat | :chosen => "Which one is easier to see through?"
+    :repeat | :chosen | :check_grade => "Which one is easier to see through?"
   }
 }
 
