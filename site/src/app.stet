@@ -6,6 +6,7 @@ import widgets/tooltips
 import ./commands
 import ./desk
 import ./dialogs
+import ./round
 import ./rules/tray { keeps_answers }
 import ./views/add_panel { AddPanel }
 import ./views/another_look { AnotherLook }
@@ -20,6 +21,7 @@ import ./views/masthead { Masthead }
 import ./views/objection_panel { ObjectionPanel }
 import ./views/piece_panel { PiecePanel }
 import ./views/reference_panel { ReferencePanel }
+import ./views/round_parts { Blind, CheckButton }
 import ./views/stone { StonePaints }
 
 // A tray is saved in just four ways, and `desk.change` keeps every comparison. So one is lost only
@@ -48,7 +50,9 @@ view Page() {
     if desk.unsaved is some(shelf) {
       <p class="alert danger" role="alert">
         if shelf == :own {
-          "The latest changes to your own tray couldn't be saved. Download a backup before you leave."
+          "The latest changes to your own tray couldn't be saved. "
+          if round.is_on { "Stop checking, and download" } else { "Download" }
+          " a backup before you leave."
         } else {
           "The latest changes to the practice tray couldn't be saved."
         }
@@ -57,10 +61,12 @@ view Page() {
     <main>
       <div class="side">
         <Bench/>
-        <AnotherLook/>
-        if desk.shelf == :practice { <Tips/> }
+        if not round.is_on {
+          <AnotherLook/>
+          if desk.shelf == :practice { <Tips/> }
+        }
       </div>
-      <Workspace/>
+      if round.is_on { <Blind/> } else { <Workspace/> }
     </main>
     <OpenDialog/>
     <dialog.ConfirmDialog/>
@@ -89,6 +95,7 @@ view Workspace() {
         view label(tab) { {tab.title} }
       </tabs.Tabs>
       <Progress/>
+      <CheckButton class="small"/>
     </header>
     <tabs.Panel id="sheets">
       match @sheet {

@@ -1,6 +1,7 @@
 // What the page is asking now. This follows from the tray, and from a few wishes of the grader's
 // that last only until the page is closed.
 import ./desk
+import ./round
 import ./rules/comparison { Comparison, PieceId, Verdict }
 import ./rules/grading { standing_of }
 import ./rules/questions { Focus, Question }
@@ -17,7 +18,7 @@ fn pair_for(asked: Question) -> Pair {
   Pair { question: asked, labels: [desk.label(asked.left), desk.label(asked.right)] }
 }
 
-// A pair that she has asked for, which comes before all that the page would ask.
+// A pair that she has asked for, which comes before all that the page would ask outside a round.
 var requested: Pair? = none
 var taken_up: TakenUp? = none
 var postponed = List<Pair>()
@@ -32,6 +33,7 @@ live focus = fitting_focus()
 live agenda = questions.agenda(desk.survey, @focus)
 
 fn fitting_request() -> Question? {
+  if round.is_on { return none }
   wanted = try (@requested else @past_requests.get(@next_number))
   if wanted == pair_for(wanted.question) { wanted.question } else { none }
 }
@@ -44,10 +46,10 @@ fn fitting_focus() -> Focus? {
 
 // A question that was put off waits for all the rest, and for those put off before it.
 pub live question: Question? =
-  @open_request else @agenda.min_by(waiting => @postponed.find(pair_for(waiting)) else -1)
+  round.question else @open_request else @agenda.min_by(waiting => @postponed.find(pair_for(waiting)) else -1)
 
 pub live is_requested = @open_request is not none
-pub live can_postpone = @agenda.size > 1
+pub live can_postpone = if round.is_on { round.pairs_left > 1 } else { @agenda.size > 1 }
 
 // The answer that was just given, until it's undone or withdrawn.
 pub live just_answered = desk.tray.comparisons.last_where(made => {
@@ -81,7 +83,7 @@ pub action answer(verdict: Verdict) {
   asked = copy @question else return
   was_requested = @is_requested
   if not desk.change(:record(asked.left, asked.right, verdict, asked.occasion())) { return }
-  @requested = none
+  if asked.purpose == :check_grade { round.forget(asked) } else { @requested = none }
   @answered_number = desk.tray.comparisons.size
   @past_requests.retain((number, _) => number < @answered_number)
   if was_requested { @past_requests[@answered_number] = pair_for(asked) }
@@ -90,6 +92,7 @@ pub action answer(verdict: Verdict) {
 }
 
 pub fn postpone() {
+  if round.is_on { return round.postpone() }
   if @is_requested { return cancel_request() }
   asked = copy @question else return
   @postponed.retain(other => other.question != asked)
@@ -127,4 +130,5 @@ pub fn take_up(wanted: Focus) {
 pub fn start_afresh() {
   (@requested, @taken_up, @postponed, @answered_number) = (none, none, [], 0)
   @past_requests.clear()
+  round.stop()
 }

@@ -40,6 +40,8 @@ button:not(.primary):enabled:hover { background: #ffffff22 }
 .primary { background: #f7b333; border-color: transparent; color: #2a1c11; font-weight: 600 }
 .primary:hover { background: #ffc95c }
 
+.round { display: flex; align-items: center; justify-content: space-between; gap: 0.5rem; padding-top: 0.6rem; border-top: 1px solid #ffffff1f; font-size: 0.9rem; font-weight: 600 }
+
 .news { padding-top: 0.6rem; border-top: 1px solid #ffffff1f; font-size: 0.85rem; text-align: center; overflow-wrap: anywhere }
 .news:empty { position: absolute; border: 0 }
 .latest { color: #c5b08b }

@@ -2,6 +2,7 @@
 import icons { Icon }
 import /site/src/desk
 import /site/src/dialogs
+import /site/src/round
 import /site/src/rules/board { Card, card_of }
 import /site/src/rules/comparison { Comparison, Verdict }
 import /site/src/rules/conflicts { is_disputed }
@@ -15,7 +16,7 @@ pub view Bench() {
   <section class="bench dark" id="bench" tabindex="-1" aria-label="Bench">
     if sitting.question is some(question) { <Asking question={question}/> } else { <Idle/> }
     <div class="news" role="status">
-      if sitting.just_answered is some(latest) {
+      if not round.is_on and sitting.just_answered is some(latest) {
         <p class="latest">"#{latest.number} {wording.judgment(desk.tray, latest)}."</p>
         if outcome(latest) is some(sentence) { <p class="outcome">{sentence}</p> }
       }
@@ -47,13 +48,20 @@ view Asking(question: Question) {
       </button>
     }
   </div>
+  if round.is_on {
+    <div class="round">
+      <p aria-live="polite">"{round.pairs_left.with_noun("pair", "pairs")} left"</p>
+      <button class="small" on.click={round.stop()}>"Stop checking"</button>
+    </div>
+  }
 }
 
-// A real piece is only sketched here, so that its present grade can't sway the answer.
+// A real piece is only sketched here, so that its present grade can't sway the answer. A round
+// leaves out its note too, since that may name a grade.
 view Specimen(card: Card) {
   <figure>
     <Stone card={card} cloudiness={pictured_cloudiness(card)} is_on_ruling/>
-    <figcaption><b>{card.piece.label}</b><small>{card.piece.note}</small></figcaption>
+    <figcaption><b>{card.piece.label}</b><small>if not round.is_on { {card.piece.note} }</small></figcaption>
   </figure>
 }
 

@@ -1,6 +1,7 @@
 import icons { Icon }
 import /site/src/desk { Shelf }
 import /site/src/dialogs
+import /site/src/round
 import /site/src/sitting
 
 pub view Masthead() {
@@ -20,7 +21,7 @@ pub view Masthead() {
       <Tool label="Redo" disabled={not desk.can_redo} on.click={desk.redo()}>
         <Icon name={icons.redo_2}/>
       </Tool>
-      <Tool label="Download or start over" on.click={dialogs.open(:files)}>
+      <Tool label="Download or start over" disabled={round.is_on} on.click={dialogs.open(:files)}>
         <Icon name={icons.download}/>
       </Tool>
       <Tool label="How it works" on.click={dialogs.open(:help)}>

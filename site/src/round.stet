@@ -1,0 +1,42 @@
+// A round of blind checks. Its pairs follow from the tray, so it only remembers that it's open, and
+// what she has put off. Nothing here is saved, and so a reload ends it.
+import ./desk
+import ./dialogs
+import ./rules/questions { Question }
+
+var is_open = false
+var postponed = List<Question>()
+
+live due = questions.checks(desk.tray, desk.marks)
+pub live pairs_left = @due.size
+
+// While this is true, nothing that's drawn may give away a grade or an earlier answer.
+pub live is_on = @is_open and @pairs_left > 0
+
+pub live question: Question? = if @is_on { @due.min_by(place_in_line) } else { none }
+
+fn place_in_line(waiting: Question) -> Int { @postponed.find(waiting) else -1 }
+
+// Whether her answer or another tab's took the last pair, a later change mustn't reopen the round.
+task end_when_done {
+  run while @is_open and not @is_on
+
+  stop()
+}
+
+pub fn start() {
+  @is_open = true
+  dialogs.close()
+  Window.focus("bench")
+}
+
+pub fn stop() { (@is_open, @postponed) = (false, []) }
+
+pub fn postpone() {
+  asked = copy @question else return
+  forget(asked)
+  @postponed.push(asked)
+}
+
+// A pair loses its special place in line once it has been dealt with.
+pub fn forget(asked: Question) { @postponed.retain(other => other != asked) }
