@@ -1,7 +1,7 @@
 // The keyboard's shortcuts. With a stone in one hand, she can answer with the other.
 import widgets/shortcuts { Command }
-import ./desk
 import ./dialogs
+import ./round
 import ./rules/comparison { Verdict }
 import ./sitting
 
@@ -25,8 +25,8 @@ pub fn press(key: KeyEvent) {
     // A key that's held down would go on to answer for pairs that she hasn't seen.
     :answer(verdict) => if not key.repeat { sitting.answer(verdict) }
     :postpone => sitting.postpone()
-    :undo => desk.undo()
-    :redo => desk.redo()
+    :undo => round.undo()
+    :redo => round.redo()
     :help => dialogs.open(:help)
   }
 }

@@ -5,7 +5,7 @@ import extra/undo
 import widgets/toasts
 import ./rules/board { lay_out }
 import ./rules/changes { Change }
-import ./rules/comparison { PieceId }
+import ./rules/comparison { Comparison, PieceId }
 import ./rules/ladder
 import ./rules/marks { marks_of }
 import ./rules/mending { read_saved }
@@ -21,7 +21,12 @@ pub type Shelf = practice | own
 
 // Each tab has its own choice of tray, and a new one starts with the last that was chosen.
 pub var shelf = Shelf.from_name(Storage.get(:local, shelf_key) else "") else Shelf.practice
-var history = undo.History<Tray>.new(max_steps: undo_steps)
+
+// A tray as Undo keeps it, with the check that led to it, if that's what did.
+data Version { tray: Tray, check: Comparison? }
+
+var history = undo.History<Version>.new(max_steps: undo_steps)
+var latest_check: Comparison? = none
 
 live saved_practice = storage.slot(
   "amber-practice-tray",
@@ -80,6 +85,7 @@ pub fn change(wanted: Change) -> ignorable Bool fails Refusal {
   }
 
   save_change(changes.changed(newest, wanted))
+  if wanted is :record(_, _, _, :check) { @latest_check = @tray.comparisons.last() }
   true
 }
 
@@ -99,14 +105,31 @@ pub fn replace_tray(take next: Tray) {
   step_to(next)
 }
 
-pub fn undo() {
-  var earlier = newest_tray()
-  if @history.undo(edit earlier) { save(earlier) }
+// What Undo took back, or Redo brought back.
+pub type Retraced = nothing | check(Comparison) | other_change
+
+pub fn undo() -> Retraced {
+  var version = Version { tray: newest_tray(), check: @latest_check }
+  undone = led_by(version)
+  if not @history.undo(edit version) { return :nothing }
+  return_to(version)
+  undone
 }
 
-pub fn redo() {
-  var later = newest_tray()
-  if @history.redo(edit later) { save(later) }
+pub fn redo() -> Retraced {
+  var version = Version { tray: newest_tray(), check: @latest_check }
+  if not @history.redo(edit version) { return :nothing }
+  return_to(version)
+  led_by(version)
+}
+
+fn led_by(version: Version) -> Retraced {
+  if version.check is some(made) { :check(made) } else { :other_change }
+}
+
+fn return_to(version: Version) {
+  @latest_check = version.check
+  save(version.tray)
 }
 
 pub fn take_down(wanted: Shelf) {
@@ -131,7 +154,8 @@ pub fn newest_tray() -> Tray {
 
 fn step_to(next: Tray) {
   if next == @tray { return }
-  @history.record(@tray)
+  @history.record(Version { tray: @tray, check: @latest_check })
+  @latest_check = none
   save(next)
 }
 

@@ -212,3 +212,78 @@ test "no grade is named at any moment of a round, however it's answered" {
     },
   )
 }
+
+test "Undo after the last answer puts the board away again, and asks that pair" {
+  tab = open_on(tray_of(tray_a))
+  begin(tab)
+  check(tab, "6<1 7>1")
+  tab.reload()
+  begin(tab)
+  check(tab, "5>2 7<2 5<3")
+  tab.hover("P1, the reference between Clear and Hazy")
+  wait(1s)
+  expect tab.has_text(css("[role=tooltip]"), "Hazy")
+  tab.press("ctrl+z")
+  wait(1s)
+  expect not tab.has_text(css("body"), "Hazy") and news(tab).is_empty()
+  check(tab, "5<3")
+  expect not is_checking(tab)
+}
+
+test "Undo asks each check again, even one that was answered out of turn, or before a stop" {
+  tab = open_on(tray_of(tray_a))
+  begin(tab)
+  for _ in 0..2 { tab.press("l") }
+  check(tab, "5<2 7<2 6<1")
+  if each(true, false) { tab.click("Stop checking") }
+  for asked in ["P6 beside P1", "P7 beside P2", "P5 beside P2"] {
+    tab.click("Undo")
+    expect is_checking(tab) and prompt(tab) == "Hold {asked}"
+  }
+
+  tab.press("l")
+  expect tab.is_visible("5 pairs left") and prompt(tab) == "Hold P6 beside P1"
+}
+
+test "undoing or redoing anything else ends the round, and having nothing to undo doesn't" {
+  tab = open_on(tray_of(tray_a))
+  begin(tab)
+  for key in ["ctrl+z", "ctrl+shift+z"] { tab.press(key) }
+  check(tab, "6<1")
+  for target in ["Stop checking", "Comparisons", "Withdraw #1"] { tab.click(target) }
+  for tool in ["Undo", "Redo", "Undo"] {
+    begin(tab)
+    tab.click(tool)
+    expect not is_checking(tab)
+  }
+
+  tab.click("Undo")
+  check(tab, "6<1")
+}
+
+test "Redo gives a check again, and the round goes on or ends as it did" {
+  tab = after_a_whole_round(tray_of(tray_a))
+  for tool in ["Undo", "Undo", "Redo"] { tab.click(tool) }
+  expect is_checking(tab) and prompt(tab) == "Hold P5 beside P3"
+  tab.click("Redo")
+  expect not is_checking(tab) and tab.is_visible("3 confirmed")
+  tab.click("Undo")
+  check(tab, "5<3")
+}
+
+test "undoing the restoring of a backup opens no round, even if that only added a check" {
+  var tray = tray_of(tray_a)
+  tab = open_tab("/")
+  tab.click("My tray")
+  for _ in 0..2 {
+    tab.click("Download or start over")
+    tab.add_file("backup.json", "application/json", json.encode(tray).bytes)
+    tab.type(css("input[type=file]"), "backup.json")
+    tab.click("Replace it")
+    tray.record(6, 1, :left_clearer, :check)
+  }
+
+  expect marked(tab) == ["P6 Confirmed"]
+  tab.click("Undo")
+  expect not is_checking(tab) and marked(tab).is_empty()
+}

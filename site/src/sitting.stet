@@ -45,8 +45,9 @@ fn fitting_focus() -> Focus? {
 }
 
 // A question that was put off waits for all the rest, and for those put off before it.
-pub live question: Question? =
-  round.question else @open_request else @agenda.min_by(waiting => @postponed.find(pair_for(waiting)) else -1)
+pub live question: Question? = round.question
+  else @open_request
+  else @agenda.min_by(waiting => @postponed.find(pair_for(waiting)) else -1)
 
 pub live is_requested = @open_request is not none
 pub live can_postpone = if round.is_on { round.pairs_left > 1 } else { @agenda.size > 1 }

@@ -61,7 +61,12 @@ view Asking(question: Question) {
 view Specimen(card: Card) {
   <figure>
     <Stone card={card} cloudiness={pictured_cloudiness(card)} is_on_ruling/>
-    <figcaption><b>{card.piece.label}</b><small>if not round.is_on { {card.piece.note} }</small></figcaption>
+    <figcaption>
+      <b>{card.piece.label}</b>
+      <small>
+        if not round.is_on { {card.piece.note} }
+      </small>
+    </figcaption>
   </figure>
 }
 

@@ -15,10 +15,10 @@ pub view Masthead() {
       <ShelfButton shelf={:own} label="My tray"/>
     </div>
     <div class="tools">
-      <Tool label="Undo" disabled={not desk.can_undo} on.click={desk.undo()}>
+      <Tool label="Undo" disabled={not desk.can_undo} on.click={round.undo()}>
         <Icon name={icons.undo_2}/>
       </Tool>
-      <Tool label="Redo" disabled={not desk.can_redo} on.click={desk.redo()}>
+      <Tool label="Redo" disabled={not desk.can_redo} on.click={round.redo()}>
         <Icon name={icons.redo_2}/>
       </Tool>
       <Tool label="Download or start over" disabled={round.is_on} on.click={dialogs.open(:files)}>

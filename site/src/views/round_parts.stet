@@ -13,6 +13,8 @@ pub view Blind() {
   <section class="blind">
     <Icon name={icons.eye_off}/>
     <h2>"The board is put away"</h2>
-    <p>"Judge each pair afresh. The board comes back when the round ends, with every answer kept."</p>
+    <p>
+      "Judge each pair afresh. The board comes back when the round ends, with every answer kept."
+    </p>
   </section>
 }
