@@ -111,6 +111,25 @@ test "a reference that's away is passed over" {
   begin(tab)
   check(tab, "6<1 7>1 5<3")
   expect marked(tab) == ["P6 Confirmed"] and not is_offered(tab)
+
+  // All that's left to ask is the repeat that's due, of two references.
+  [left, right] = tab.texts(css(".bench h2 b")) else panic("a repeat is due")
+  answer(tab, "{min(left, right)} is clearer")
+  expect tab.texts(css(".idle p"))
+    == ["2 grades are unconfirmed. Checking has to wait for pieces that are away."]
+  expect not is_offered(tab)
+}
+
+test "the idle bench counts the unconfirmed grades and offers the round, even beside a conflict" {
+  (script, heading) =
+    each(("7>4 7>4", "Every piece has its place"), ("7>4 7<4", "Some answers conflict"))
+  var tray = tray_of("5<1 6<1 {script}")
+  tray.record(1, 5, :right_clearer, :repeat)
+  tab = open_on(tray)
+  expect prompt(tab) == heading and tab.is_visible("1 grade is unconfirmed.")
+  tab.click(css(".idle button", text: "Check the grades"))
+  check(tab, "6<1")
+  expect prompt(tab) == heading and not tab.has_text(css(".bench"), "unconfirmed")
 }
 
 test "a pair that's put off comes last, after those that were put off before it" {

@@ -50,6 +50,7 @@ button:not(.primary):enabled:hover { background: #ffffff22 }
 .idle { display: grid; justify-items: center; gap: 0.7rem; padding-block: 1.6rem; text-align: center }
 .idle > :global(svg) { width: 2.2rem; height: 2.2rem; color: #ffc453 }
 .idle p { font-size: 0.9rem; color: #dcc7a1 }
+.unconfirmed { display: grid; justify-items: center; gap: 0.7rem; width: 100%; margin-top: 0.4rem; padding-top: 1rem; border-top: 1px solid #ffffff1f }
 
 kbd { flex: none; min-width: 0; padding: 0 0.3rem; border: 1px solid; background: none; box-shadow: none; color: inherit; font-size: 0.68rem; opacity: 0.65 }
 @media (pointer: coarse), (width <= 26rem) { kbd { display: none } }

@@ -10,6 +10,7 @@ import /site/src/rules/grading { standing_of }
 import /site/src/rules/questions { Question }
 import /site/src/sitting
 import /site/src/wording
+import ./round_parts { CheckButton }
 import ./stone { Stone, pictured_cloudiness }
 
 pub view Bench() {
@@ -117,6 +118,21 @@ view Idle() {
         <button on.click={sitting.request(question)}>"Test my eye on an earlier pair"</button>
       }
     }
+    <Unconfirmed/>
+  </div>
+}
+
+view Unconfirmed() {
+  count = desk.marks.size - desk.confirmed
+
+  if count == 0 { return }
+
+  <div class="unconfirmed">
+    <p>
+      "{count.with_noun("grade is", "grades are")} unconfirmed."
+      if round.pairs_left == 0 { " Checking has to wait for pieces that are away." }
+    </p>
+    <CheckButton class="primary"/>
   </div>
 }
 
