@@ -42,6 +42,10 @@ button:not(.primary):enabled:hover { background: #ffffff22 }
 
 .round { display: flex; align-items: center; justify-content: space-between; gap: 0.5rem; padding-top: 0.6rem; border-top: 1px solid #ffffff1f; font-size: 0.9rem; font-weight: 600 }
 
+.setup { display: flex; align-items: center; gap: 0.6rem; padding: 0.5rem 0.7rem; border: 1px solid #ffc45366; border-radius: 8px; background: #ffc45314; font-size: 0.82rem; overflow-wrap: anywhere }
+.setup b { color: #ffc453 }
+.setup button { flex: none }
+
 .news { padding-top: 0.6rem; border-top: 1px solid #ffffff1f; font-size: 0.85rem; text-align: center; overflow-wrap: anywhere }
 .news:empty { position: absolute; border: 0 }
 .latest { color: #c5b08b }

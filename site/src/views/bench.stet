@@ -54,6 +54,27 @@ view Asking(question: Question) {
       <p aria-live="polite">"{round.pairs_left.with_noun("pair", "pairs")} left"</p>
       <button class="small" on.click={round.stop()}>"Stop checking"</button>
     </div>
+  } else {
+    <UnfinishedSetup/>
+  }
+}
+
+// The bench goes on asking what it can, which would otherwise make the ladder look finished.
+view UnfinishedSetup() {
+  if desk.tray.references.find(none) is some(slot) {
+    vacant = desk.tray.references.count(reference => reference is none)
+    <div class="setup">
+      <p>
+        <b>"{vacant.with_noun("line has", "lines have")} no reference. "</b>
+        "A piece has yet to mark the line between {wording.boundary(desk.tray, slot)}."
+      </p>
+      <button class="small" on.click={dialogs.open(:reference(slot))}>"Choose it"</button>
+    </div>
+  }
+  if not desk.wrong_gaps.is_empty() {
+    <div class="setup">
+      <p><b>"The ladder is out of order. "</b> "Each reference has to be clearer than the next."</p>
+    </div>
   }
 }
 

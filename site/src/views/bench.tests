@@ -1,5 +1,6 @@
 import test_tabs { css, open_tab, wait }
-import /site/src/helpers { answer, column, news, prompt, ungraded }
+import /site/src/helpers { answer, column, news, open_on, open_with, pick, prompt, ungraded }
+import /site/src/rules/helpers as rules
 
 with test_tabs
 
@@ -65,4 +66,32 @@ test "two tabs share their answers, and neither can undo the other's" {
   answer(second, "They look the same")
   expect column(first, 2) == ["BA-14", "BA-25", "BA-41", "BA-42"]
   expect first.is_disabled("Undo") and second.is_enabled("Undo")
+}
+
+test "beside a question, the bench says that a line has no reference, until each has one" {
+  var tray = rules.tray_with("")
+  for slot in [1, 3] { tray.change_ladder(:set_reference(slot, none)) }
+  tab = open_on(tray)
+  for (piece, said) in [
+    ("P2", "2 lines have no reference. A piece has yet to mark the line between Hazy and Cloudy."),
+    ("P4", "1 line has no reference. A piece has yet to mark the line between Milky and Opaque."),
+  ] {
+    expect prompt(tab).starts_with("Hold") and tab.texts(css(".setup p")) == [said]
+    tab.click("Choose it")
+    pick(tab, "Reference", piece)
+    tab.click("Make {piece} the reference")
+  }
+
+  expect prompt(tab).starts_with("Hold") and tab.count(css(".setup")) == 0
+}
+
+test "it says that the ladder is out of order too, but not in a round" {
+  tab = open_with("1<2 3<2 5<1")
+  said = "The ladder is out of order. Each reference has to be clearer than the next."
+  expect prompt(tab).starts_with("Hold") and tab.texts(css(".setup p")) == [said]
+  tab.click("Check the grades")
+  expect prompt(tab) == "Hold P5 beside P1" and tab.count(css(".setup")) == 0
+  tab.click("Stop checking")
+  tab.click("Swap P2 and P3")
+  expect prompt(tab).starts_with("Hold") and tab.count(css(".setup")) == 0
 }
