@@ -69,15 +69,15 @@ h2 { font-size: 1.15rem; overflow-wrap: anywhere }
 }
 .ungraded .tiles { grid-template-columns: repeat(auto-fill, minmax(5.8rem, 1fr)); min-height: 4rem }
 
-/* The sortable list's rows lose their boxes, and their handles go in a corner. */
+/* The sortable list's rows lose their boxes, and each handle has a strip to itself, above the stone. */
 .tiles :global(.sortable-row) { display: block; margin: 0; padding: 0; border: 0 }
 .tiles :global(.sortable-row:not(.lifted)) { position: relative; background: none }
-.tiles :global(.sortable-handle) { position: absolute; z-index: 1; top: 0; left: 0; width: 1.5rem; height: 1.5rem; min-height: 0; padding: 3px 6px; opacity: 0 }
+.tiles :global(.sortable-handle) { position: absolute; z-index: 1; top: 0; left: calc(50% - 0.75rem); width: 1.5rem; height: 1.5rem; min-height: 0; margin: 0; padding: 6px 3px; opacity: 0 }
 @media (hover: none) { .tiles :global(.sortable-handle) { opacity: 0.35 } }
 .tiles :global(.sortable-row:is(:hover, :focus-within) .sortable-handle) { opacity: 1 }
 
 .tile:hover { background: #f7b3331c }
-.tile { display: grid; gap: 0.1rem; align-content: start; height: 100%; justify-items: center; width: 100%; padding: 0.35rem 0.1rem; border-radius: 8px; text-align: center }
+.tile { display: grid; gap: 0.1rem; align-content: start; height: 100%; justify-items: center; width: 100%; padding: 1.5rem 0.1rem 0.35rem; border-radius: 8px; text-align: center }
 .tile :global(.stone) { width: 3.7rem; filter: drop-shadow(0 2px 2px #4a240040) }
 .label { font-size: 0.8rem; font-weight: 600; line-height: 1.2; overflow-wrap: anywhere }
 .tile small { font-size: 0.72rem; line-height: 1.2; color: var(--muted-foreground) }

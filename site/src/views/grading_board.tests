@@ -120,3 +120,15 @@ test "the marks are in words, for a screen reader too, and the confirmed are cou
     and tab.is_visible("P8, Opaque")
   expect tab.texts(css(".progress span")) == ["4 of 5 graded", "2 confirmed"]
 }
+
+test "no grip overlaps a stone, a label or a mark, on a desk or a phone" {
+  set_time_limit(120s)
+  tab = open_with("1<2 2<3 3<4 5=3 5=3 6=3 7=3")
+  for width in [1400, 800, 360] {
+    tab.resize(width, 900)
+    grips = tab.bounding_boxes(css(".sortable-handle"))
+    drawn = tab.bounding_boxes(css(".ladder .stone, .ungraded .stone, .tile .label, .tile small"))
+    expect grips.size == 5 and drawn.size > 15
+    expect grips.all(grip => not drawn.any(box => box.overlaps(grip)))
+  }
+}
