@@ -22,7 +22,11 @@ fn tray_of(script: Str, away: Int? = none) -> Tray {
 
 const offer = ".work > header > button"
 
-fn begin(tab: BrowserTab) { tab.click(css(offer, text: "Check the grades")) }
+fn begin(tab: BrowserTab) {
+  tab.click(css(offer, text: "Check the grades"))
+  wait(1s)
+}
+
 fn is_offered(tab: BrowserTab) -> Bool { tab.has_text(css("body"), "Check the grades") }
 
 fn is_checking(tab: BrowserTab) -> Bool {
@@ -128,6 +132,7 @@ test "the idle bench counts the unconfirmed grades and offers the round, even be
   tab = open_on(tray)
   expect prompt(tab) == heading and tab.is_visible("1 grade is unconfirmed.")
   tab.click(css(".idle button", text: "Check the grades"))
+  answer(tab, "P1 is clearer")  // This is the second half of a double click, and is ignored.
   check(tab, "6<1")
   expect prompt(tab) == heading and not tab.has_text(css(".bench"), "unconfirmed")
 }

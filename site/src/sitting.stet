@@ -81,6 +81,7 @@ pub fn is_on_bench(id: PieceId) -> Bool { @question?.left == id or @question?.ri
 pub action answer(verdict: Verdict) {
   skip if running
 
+  if start_round.running { return }
   asked = copy @question else return
   was_requested = @is_requested
   if not desk.change(:record(asked.left, asked.right, verdict, asked.occasion())) { return }
@@ -89,6 +90,14 @@ pub action answer(verdict: Verdict) {
   @past_requests.retain((number, _) => number < @answered_number)
   if was_requested { @past_requests[@answered_number] = pair_for(asked) }
   @postponed.retain(other => other.question != asked)
+  await sleep(pause_after_answer)
+}
+
+// The first pair's buttons can appear under the one that starts a round, so that has the pause too.
+pub action start_round() {
+  restart if running
+
+  round.start()
   await sleep(pause_after_answer)
 }
 

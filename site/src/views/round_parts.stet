@@ -1,11 +1,12 @@
 // What the page shows of a round of checks, apart from the bench.
 import icons { Icon }
 import /site/src/round
+import /site/src/sitting
 
 pub view CheckButton(...button) {
   if round.pairs_left == 0 { return }
 
-  <button on.click={round.start()} ...>"Check the grades"</button>
+  <button on.click={sitting.start_round()} ...>"Check the grades"</button>
 }
 
 // This stands where the board was, so that the bench doesn't move under her hand.
