@@ -5,9 +5,9 @@ main { display: grid; grid-template-columns: 23rem minmax(0, 1fr); gap: 1.25rem;
 .alert { margin-bottom: 1rem }
 
 .work > header { display: flex; flex-wrap: wrap; align-items: center; justify-content: space-between; gap: 0.5rem 1rem; margin-bottom: 0.8rem }
+.work > header > :global(:first-child) { margin-inline-end: auto }
 .work :global([role=tabpanel]) { margin: 0; padding: 0 }
-.progress { display: flex; margin-inline-start: auto; align-items: center; gap: 0.6rem; font-size: 0.85rem; font-weight: 400; color: var(--muted-foreground); white-space: nowrap }
-.confirmed { padding-inline-start: 0.6rem; border-inline-start: 1px solid var(--rule) }
+.progress { display: flex; align-items: center; gap: 0.6rem; font-size: 0.85rem; font-weight: 400; color: var(--muted-foreground); white-space: nowrap }
 progress { width: clamp(3rem, 12vw, 9rem) }
 
 /* The bench stays in view beside a long board. */

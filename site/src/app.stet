@@ -115,8 +115,8 @@ view Progress() {
 
   <label class="progress">
     <span>"{graded} of {total} graded"</span>
-    <span class="confirmed">"{desk.confirmed} confirmed"</span>
     <progress value={graded} max={total}></progress>
+    <span>"{desk.confirmed} confirmed"</span>
   </label>
 }
 

@@ -18,6 +18,10 @@ pub view HelpPanel() {
         "You're told afterward. If your answers can't all be right, the pieces involved wait until you've looked again."
       </li>
       <li>
+        <b>"A grade can be checked. "</b>
+        "It's confirmed once no single comparison decides it, and a blind round asks for what's missing. A piece is borderline if you've ever called it the same as the reference beside it, or put it on the other side."
+      </li>
+      <li>
         <b>"A reference can be replaced. "</b>
         "Every comparison is kept, and you're asked only what they no longer settle."
       </li>
