@@ -64,6 +64,8 @@ test "the page fits a phone" {
   expect not tab.overflows_horizontally(css("html"))
   tab.click("Comparisons")
   expect not tab.overflows_horizontally(css("html"))
+  tab.click("Check the grades")
+  expect not tab.overflows_horizontally(css("html"))
 }
 
 test "a tray of 500 pieces is graded like a small one" {
@@ -77,6 +79,20 @@ test "a tray of 500 pieces is graded like a small one" {
   expect news(tab)[1] == "P491 is graded Cloudy."
   expect tab.texts(css(".grade h2"))
     == ["Clear 98", "Hazy 97", "Cloudy 98", "Milky 97", "Opaque 97"]
+}
+
+test "a tray of 500 pieces is checked like a small one" {
+  set_time_limit(120s)
+  tab = open_on(rules.large_tray(500))
+  expect tab.is_visible("0 confirmed")
+  tab.click("Check the grades")
+  wait(1s)
+  expect tab.is_visible("777 pairs left") and prompt(tab) == "Hold P5 beside P1"
+  answer(tab, "P5 is clearer")
+  answer(tab, "P6 is clearer")
+  expect tab.is_visible("774 pairs left") and prompt(tab) == "Hold P10 beside P1"
+  tab.click("Stop checking")
+  expect tab.texts(css(".progress span")) == ["485 of 496 graded", "1 confirmed"]
 }
 
 test "a button that's only an icon is named by a tooltip" {

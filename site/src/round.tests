@@ -311,3 +311,15 @@ test "undoing the restoring of a backup opens no round, even if that only added 
   tab.click("Undo")
   expect not is_checking(tab) and marked(tab).is_empty()
 }
+
+test "if a check can't be saved, she's told how to get to a backup" {
+  tab = open_tab("/")
+  tab.store(:unsent, "amber-own-tray", json.encode(tray_of(tray_a)))
+  tab.click("My tray")
+  begin(tab)
+  tab.set_storage_full(true)
+  check(tab, "6<1 7>1")
+  expect tab.has_text(css(".app > .alert"), "Stop checking, and download a backup")
+  tab.click("Stop checking")
+  expect tab.is_enabled("Download or start over") and marked(tab) == ["P6 Confirmed"]
+}

@@ -69,6 +69,30 @@ test "a backup is restored, and downloads again just as it was" {
   expect tab.downloads()[0].text() == backup
 }
 
+// This is as the page wrote it before there were checks.
+const older_tray = """
+  \{"pieces":[[1,\{"label":"P1","note":"","tint":"honey","is_away":false,"pictured_cloudiness":null}],
+  [2,\{"label":"P2","note":"","tint":"honey","is_away":false,"pictured_cloudiness":null}]],
+  "grades":["Clear","Opaque"],"references":[1],"comparisons":[
+  \{"number":1,"left":2,"right":1,"verdict":"alike","occasion":"first_look","is_withdrawn":true},
+  \{"number":2,"left":1,"right":2,"verdict":"right_clearer","occasion":"repeat","is_withdrawn":false},
+  \{"number":3,"left":2,"right":1,"verdict":"left_clearer","occasion":"second_look","is_withdrawn":false}],
+  "unsettled":[],"next_id":3}
+  """
+
+test "an older backup or saved tray opens, and gets its marks" {
+  tab = open_own_files()
+  if each(true, false) {
+    restore_from(tab, older_tray)
+    tab.click("Replace it")
+  } else {
+    tab.store(:unsent, "amber-own-tray", older_tray)
+    tab.reload()
+  }
+
+  expect tab.is_visible("P2, Clear, confirmed, borderline with Opaque")
+}
+
 test "a backup has the work that the browser wouldn't store" {
   backup = json.encode(rules.tray_with("5>2 5<3"))
   tab = open_own_files()
