@@ -64,6 +64,12 @@ These are proved of the code in site/src/rules, for every tray.
   count have no circle. Just the pairs and the pieces in the reported conflicts are held back, and if
   every answer is right, none is. If just one is wrong and there's a circle, all that still counts is
   right (conflicts.stet, survey.stet).
+- **A grade is confirmed just when no single comparison decides it.** So if at most one answer is wrong,
+  every confirmed grade is right. The references that a piece isn't firm against, and the grades that
+  it's borderline with, are just those that the rules above give. Every graded piece is judged for
+  marks, and no other. The marks are worked out from the grades, and aren't saved (marks.stet).
+- **The pairs for a round are just those that aren't firm and have neither piece away** (questions.stet),
+  and a check leaves every earlier comparison as it was (changes.stet). Their order is only tested.
 - **A second look withdraws the answers for its pair that disagree with it,** and no others. No other
   answer withdraws anything (tray.stet, changes.stet).
 - **A drop is opposed exactly when comparisons that still count speak against it,** and what's offered
@@ -106,6 +112,9 @@ These are only tested:
 - All that the page draws and writes: that it shows the board, the log, the chains and the conflicts
   that the rules give it, and that each control asks for the right change. Whole sittings are compared
   with a plain model, and random clicks with what's saved.
+- That a round is blind: it looks the same on trays with different grades, answers and conflicts. Its
+  order, how it ends, and Undo within it. That the board, the cards and the spreadsheet show the marks
+  that the rules give, and that older trays open.
 - Dragging, keys, what Undo and Redo bring back, reading and saving the right tray, two tabs at once,
   a tab that's behind, the warnings about unsaved work, and the files.
 - Reading a pasted list, and tidying names.
@@ -115,7 +124,8 @@ These are only tested:
   answer.
 - Mending a tray that an earlier version saved with a label or a name used twice.
 
-The largest tray that's tested has 500 pieces. There, an answer took about a quarter of a second.
+The largest tray that's tested has 500 pieces. There, an answer took about 0.15 seconds, and a check
+under 0.1. Bringing the board back after a round took about 0.35.
 
 ## Settled by the owner
 
@@ -139,6 +149,13 @@ The largest tray that's tested has 500 pieces. There, an answer took about a qua
   a pair in a conflict counts as evidence for any other piece. A circle that shares a pair with a
   listed conflict isn't always listed too, and then its other pieces can keep their grades.
 - A repeat comes after five other answers, once the piece in hand is finished, with its sides swapped.
+- A round also hides the pieces' notes, which may name a grade, and turns off "Download or start over".
+  A practice piece is still drawn as it is, since the picture is what you judge.
+- A second look or a pair of your choosing that's waiting on the bench is asked after the round.
+- Redo of a check lets a round go on, and doesn't open one. Redo of anything else ends the round.
+- A check counts toward the five answers between repeats, so one is often due after a round.
+- A pair can come up a second time in a round, if a conflict takes away a chain that it relied on.
+- A tray that has a check can't be read by an earlier version of the page, so reload any older tab.
 - The order of the pieces within a column means nothing, and can't be changed.
 - A piece that has been compared can't be deleted, since other grades may rest on it. Mark it as away,
   and the page stops asking about it. Undo is forgotten at a reload, at a switch of trays, or when
@@ -159,9 +176,10 @@ The largest tray that's tested has 500 pieces. There, an answer took about a qua
 
 | In site/src | |
 |-|-|
-| rules/ | Types and plain functions, with the claims. Read comparison, chains, conflicts, survey and grading, in that order. changes has all that can be done to a tray |
+| rules/ | Types and plain functions, with the claims. Read comparison, chains, conflicts, survey and grading, in that order, and then deciders, firmness and marks. changes has all that can be done to a tray |
 | desk.stet | The saved trays, Undo, and what's derived from them |
 | sitting.stet | Which question is on the bench |
+| round.stet | The round of checks, and what Undo does to it |
 | views/ | Each part of the page, with its styles and its tests |
 
 It uses Stet's look, sortable, data_table, undo, combobox, dialog, tabs, toasts, tooltips, shortcuts,
