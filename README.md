@@ -26,6 +26,21 @@ to **My tray**, list your pieces, and choose a reference for each line between t
 Each tray is saved in the browser. If it can't be, the page says so until it has been, and asks before
 you leave. You can download the grades as CSV, and your own tray as a backup.
 
+## Finding a piece
+
+**Find a piece,** in the header, searches the labels and notes of the tray that's showing, references
+included. The key / moves to it, unless you're typing or a dialog is open.
+
+- A whole label comes first, then part of a label, then a note, in any case of letters. Ties are in the
+  order that the pieces were added. Each match shows where it stands.
+- A click on a match, or Enter for the highlighted one, opens its card and empties the field. Escape closes
+  the list, and a switch of trays empties the field.
+- The two pieces on the bench open their cards too, by a click or from the keyboard.
+- Finding a piece or opening its card changes nothing in the tray, and the bench still asks the same pair.
+  Nothing that's typed in the field answers the bench or puts off its question.
+- **A round of checks stays blind,** so until it ends the field lists no piece, and the bench opens no card.
+  The field still takes what's typed, so that a label's digits aren't taken as answers.
+
 ## Checking the grades
 
 A graded piece can have two marks, which follow from the tray as it stands. They're on the board, on its
@@ -34,7 +49,8 @@ card and in the spreadsheet's last two columns. References and ungraded pieces h
 - **Confirmed.** It's firm against each of its grade's references: whichever one comparison is left out
   of those that still count, the rest still put it on that side, directly or by a chain.
 - **Borderline** with a neighboring grade. Some answer between it and the reference that divides them,
-  even a withdrawn one, said that they look the same or put it on the other side.
+  even a withdrawn one, said that they look the same or put it on the other side. Its card lists those
+  answers, oldest first, each with its number and whether it was withdrawn.
 
 **Check the grades** starts a round, which asks each piece beside each reference that it isn't firm
 against, unless one of them is away. It goes by reference, clearest first, and then by when the pieces
