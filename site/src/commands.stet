@@ -5,13 +5,14 @@ import ./round
 import ./rules/comparison { Verdict }
 import ./sitting
 
-pub type Order = answer(Verdict) | postpone | undo | redo | help
+pub type Order = answer(Verdict) | postpone | find | undo | redo | help
 
 pub const all: List<Command<Order>> = [
   Command { id: :answer(:left_clearer), label: "The left piece is clearer", keys: "1" },
   Command { id: :answer(:alike), label: "They look the same", keys: "2" },
   Command { id: :answer(:right_clearer), label: "The right piece is clearer", keys: "3" },
   Command { id: :postpone, label: "Ask me later", keys: "l" },
+  Command { id: :find, label: "Find a piece", keys: "/" },
   Command { id: :undo, label: "Undo", keys: "mod+z" },
   Command { id: :redo, label: "Redo", keys: "mod+shift+z" },
   Command { id: :help, label: "How it works", keys: "?" },
@@ -25,6 +26,7 @@ pub fn press(key: KeyEvent) {
     // A key that's held down would go on to answer for pairs that she hasn't seen.
     :answer(verdict) => if not key.repeat { sitting.answer(verdict) }
     :postpone => sitting.postpone()
+    :find => Window.focus("find-piece")
     :undo => round.undo()
     :redo => round.redo()
     :help => dialogs.open(:help)

@@ -6,7 +6,7 @@ hgroup p { margin: 0; font-size: 0.85rem; color: var(--muted-foreground) }
 
 @media (width <= 44rem) {
   hgroup { width: 100% }
-  .tools { margin-inline-start: auto; gap: 0 }
+  .tools { width: 100%; gap: 0 }
   header { column-gap: 0 }
 }
 

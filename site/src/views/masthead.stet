@@ -3,6 +3,7 @@ import /site/src/desk { Shelf }
 import /site/src/dialogs
 import /site/src/round
 import /site/src/sitting
+import ./piece_finder { PieceFinder }
 
 pub view Masthead() {
   <header>
@@ -15,6 +16,7 @@ pub view Masthead() {
       <ShelfButton shelf={:own} label="My tray"/>
     </div>
     <div class="tools">
+      <PieceFinder key={desk.shelf}/>
       <Tool label="Undo" disabled={not desk.can_undo} on.click={round.undo()}>
         <Icon name={icons.undo_2}/>
       </Tool>

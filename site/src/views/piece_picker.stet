@@ -9,8 +9,7 @@ import ./stone { Stone, cloudiness_on_board }
 
 pub view PiecePicker(label: Str, choices: [PieceId], on.pick: PieceId) {
   var search = ""
-  live matches =
-    choices.filter(id => rank(id, @search) is not none).sorted_by(id => rank(id, @search) else 0)
+  live matches = matching(choices, @search)
 
   <label>
     {label}
@@ -31,7 +30,7 @@ pub view PiecePicker(label: Str, choices: [PieceId], on.pick: PieceId) {
   </label>
 }
 
-view Choice(id: PieceId) {
+pub view Choice(id: PieceId) {
   card = card_of(desk.survey, id) else return
 
   <span class="choice">
@@ -40,6 +39,11 @@ view Choice(id: PieceId) {
     " "
     <small>{wording.standing(desk.tray, card.standing)}</small>
   </span>
+}
+
+// The choices that match, best first. Those that match equally well stay in their order.
+pub fn matching(choices: [PieceId], search: Str) -> List<PieceId> {
+  choices.filter(id => rank(id, search) is not none).sorted_by(id => rank(id, search) else 0)
 }
 
 // Enter takes the first match, so a whole label comes before part of one, and that before a note.
