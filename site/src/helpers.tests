@@ -43,6 +43,9 @@ pub fn spreadsheet(tab: BrowserTab) -> List<Text> {
   latest.text().replace(`"`, "").lines().map(line => Text(line))
 }
 
+// The open card's label, and where that piece stands.
+pub fn card(tab: BrowserTab) -> List<Text> { tab.texts(css("dialog h2, dialog .standing")) }
+
 // The comparisons that are listed inside an element.
 pub fn evidence_in(tab: BrowserTab, selector: Str) -> List<Text> {
   tab.texts(css("{selector} .says"))

@@ -25,7 +25,11 @@ h2 b { color: #ffc453 }
 
 figure { margin: 0; padding-block: 0.9rem 0.6rem; min-width: 0 }
 figure :global(.stone) { width: 100%; max-width: 14rem; margin-inline: auto; animation: set-down 300ms ease-out }
-figcaption { display: grid; padding: 0.3rem 0.4rem 0; font-size: 1rem; line-height: 1.3; color: inherit; text-align: center; overflow-wrap: anywhere }
+/* It isn't dimmed when a round disables it, since the picture is what she judges. */
+figure button { display: block; width: 100%; padding: 0; border-radius: 10px; opacity: 1; color: inherit; outline-color: currentColor; outline-offset: -2px }
+figure b { display: block; padding: 0.3rem 0.4rem 0; font-size: 1rem; line-height: 1.3; text-align: center; white-space: normal; overflow-wrap: anywhere }
+figure button:enabled:hover b { text-decoration: underline }
+figcaption { display: grid; margin: 0; padding: 0 0.4rem; font-size: 1rem; line-height: 1.3; color: inherit; text-align: center; overflow-wrap: anywhere }
 figcaption small { min-height: 1.2em; font-size: 0.72rem; color: #6b5535 }
 
 @keyframes set-down { from { opacity: 0; translate: 0 -0.6rem } }
@@ -33,8 +37,8 @@ figcaption small { min-height: 1.2em; font-size: 0.72rem; color: #6b5535 }
 
 .answers { display: grid; grid-template-columns: 1fr 1fr; gap: 0.5rem }
 .answers button { height: auto; min-height: 2.4rem; padding: 0.35rem 0.4rem; line-height: 1.2; white-space: normal; overflow-wrap: anywhere }
-button:not(.primary) { border: 1px solid #ffffff30; background: #ffffff0d; color: inherit }
-button:not(.primary):enabled:hover { background: #ffffff22 }
+button:not(.primary, .plain) { border: 1px solid #ffffff30; background: #ffffff0d; color: inherit }
+button:not(.primary, .plain):enabled:hover { background: #ffffff22 }
 .answers .primary { min-height: 2.9rem }
 .answers button:not(.primary) { font-size: 0.82rem }
 .primary { background: #f7b333; border-color: transparent; color: #2a1c11; font-weight: 600 }

@@ -79,12 +79,19 @@ view UnfinishedSetup() {
 }
 
 // A real piece is only sketched here, so that its present grade can't sway the answer. A round
-// leaves out its note too, since that may name a grade.
+// leaves out its note too, since that may name a grade, and keeps its card shut.
 view Specimen(card: Card) {
   <figure>
-    <Stone card={card} cloudiness={pictured_cloudiness(card)} is_on_ruling/>
-    <figcaption>
+    <button
+      class="plain"
+      aria-label="Open the card of {card.piece.label}"
+      disabled={round.is_on}
+      on.click={dialogs.open(:piece(card.id))}
+    >
+      <Stone card={card} cloudiness={pictured_cloudiness(card)} is_on_ruling/>
       <b>{card.piece.label}</b>
+    </button>
+    <figcaption>
       <small>
         if not round.is_on { {card.piece.note} }
       </small>

@@ -1,5 +1,5 @@
 import test_tabs { css, open_tab, wait }
-import /site/src/helpers { answer, column, news, open_on, open_with, pick, prompt, ungraded }
+import /site/src/helpers { answer, card, column, news, open_on, open_with, pick, prompt, ungraded }
 import /site/src/rules/helpers as rules
 
 with test_tabs
@@ -94,4 +94,48 @@ test "it says that the ladder is out of order too, but not in a round" {
   tab.click("Stop checking")
   tab.click("Swap P2 and P3")
   expect prompt(tab).starts_with("Hold") and tab.count(css(".setup")) == 0
+}
+
+test "a stone or its label opens the card, from which the piece can be marked as away" {
+  tab = open_on(rules.tray_with("1<2 2<3 3<4", size: 6))
+  tab.click(css(".bench h2 b", text: "P3"))
+  expect prompt(tab) == "Hold P5 beside P3" and card(tab).is_empty()
+  tab.click(css("figure:last-child .stone"))
+  expect card(tab) == ["P3", "Reference between Cloudy and Milky"]
+  tab.click("Close")
+  expect prompt(tab) == "Hold P5 beside P3" and tab.is_disabled("Undo")
+
+  tab.click(css("figure b", text: "P5"))
+  for target in ["Edit", "It's away, so don't ask about it", "Save", "Close", "Comparisons"] {
+    tab.click(target)
+  }
+
+  expect prompt(tab) == "Hold P6 beside P3" and tab.texts(css(".stats dd"))[0] == "3"
+}
+
+test "the keyboard opens each card, and a pair that she asked for stays on the bench" {
+  tab = open_with("1<2 2<3 3<4 7<1")
+  for target in ["P7, Clear", "Look again at #4"] { tab.click(target) }
+  for (key, label) in [("enter", "P7"), ("space", "P1")] {
+    tab.press("tab")
+    tab.press(key)
+    expect card(tab)[0] == label
+    tab.press("escape")
+    expect prompt(tab) == "Hold P7 beside P1" and tab.is_disabled("Undo")
+  }
+
+  tab.press("1")
+  expect news(tab)[0] == "#5 P7 is clearer than P1."
+}
+
+test "in a round the bench opens no card, and the keys still answer" {
+  tab = open_with("1<2 2<3 3<4 5<1")
+  answer(tab, "Check the grades")
+  expect ["P5", "P1"].all(label => tab.is_disabled("Open the card of {label}"))
+  tab.point_at(css("figure:first-child .stone"), 50.0, 50.0)
+  tab.pointer_down()
+  tab.pointer_up()
+  expect card(tab).is_empty()
+  tab.press("1")
+  expect tab.is_visible("1 confirmed") and tab.is_enabled(css("figure:first-child button"))
 }

@@ -1,5 +1,5 @@
 import test_tabs { BrowserTab, css, open_tab, role, wait }
-import /site/src/helpers { answer, open_on, pick, prompt }
+import /site/src/helpers { answer, card, open_on, pick, prompt }
 import /site/src/rules/helpers as rules
 import /site/src/rules/piece { Piece }
 import /site/src/rules/tray { Tray }
@@ -15,9 +15,6 @@ fn tray_b() -> Tray {
 }
 
 fn found(tab: BrowserTab) -> List<Text> { tab.texts(role(:option)) }
-
-// The open card's label, and where that piece stands.
-fn card(tab: BrowserTab) -> List<Text> { tab.texts(css("dialog h2, dialog .standing")) }
 
 test "a whole label comes first, then part of one, then a note, and Enter opens the first" {
   tab = open_on(tray_b())
