@@ -4,10 +4,9 @@ h1 { font-size: 1.6rem; line-height: 1.15 }
 hgroup p { margin: 0; font-size: 0.85rem; color: var(--muted-foreground) }
 .tools { display: flex; align-items: center; gap: 0.15rem }
 
-@media (width <= 44rem) {
+@media (width <= 54rem) {
   hgroup { width: 100% }
-  .tools { width: 100%; gap: 0 }
-  header { column-gap: 0 }
+  .tools { flex: auto; min-width: 0; gap: 0 }
 }
 
 @media print { .tools, .segmented { display: none } }
