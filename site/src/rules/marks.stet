@@ -15,12 +15,14 @@ pub data Marks {
 
 pub fn Marks.is_confirmed(self) -> Bool { @not_firm.is_empty() }
 
-// Whether any answer, even a withdrawn one, didn't call the first of the two the clearer.
+// Whether an answer, even a withdrawn one, is for these two and didn't call the first the clearer.
+spec fn doubts(made: Comparison, clearer: PieceId?, cloudier: PieceId?) -> Bool {
+  (clearer == made.left and cloudier == made.right and made.verdict != :left_clearer)
+    or (clearer == made.right and cloudier == made.left and made.verdict != :right_clearer)
+}
+
 spec fn was_doubted(log: [Comparison], clearer: PieceId?, cloudier: PieceId?) -> Bool {
-  any made in log {
-    (clearer == made.left and cloudier == made.right and made.verdict != :left_clearer)
-      or (clearer == made.right and cloudier == made.left and made.verdict != :right_clearer)
-  }
+  any made in log { doubts(made, clearer, cloudier) }
 }
 
 spec fn are_borderline(grades: [Int], tray: Tray, id: PieceId, grade: Int) -> Bool {
@@ -91,6 +93,37 @@ fn doubted_orders(log: [Comparison]) -> Set<(PieceId, PieceId)> {
   }
 
   doubted
+}
+
+// The answers that make a piece of this grade borderline with a neighboring one, oldest first.
+pub fn borderline_answers(tray: Tray, id: PieceId, grade: Int, neighbor: Int) -> List<Comparison> {
+  require 0 <= min(grade, neighbor) < tray.references.size
+
+  claim result == tray.comparisons.filter(made => if neighbor < grade {
+    doubts(made, tray.references[neighbor], id)
+  } else {
+    doubts(made, id, tray.references[grade])
+  })
+
+  reference = tray.references[min(grade, neighbor)] else return []
+  expected = if neighbor < grade { reference } else { id }
+  tray.comparisons.filter(made => made.is_between(id, reference) and made.clearer() != expected)
+}
+
+// A card never calls a piece borderline with no answer to show, or has one and leaves out the mark.
+pub proof fn a_borderline_mark_has_its_answers(
+  survey: Survey,
+  id: PieceId,
+  grade: Int,
+  neighbor: Int,
+) {
+  require survey.tray.pieces.has(id) and standing_of(survey, id) == :graded(grade)
+  require 0 <= neighbor < survey.tray.grades.size
+    and (neighbor == grade - 1 or neighbor == grade + 1)
+
+  claim marks_of(survey).get(id) is some(marks)
+    and marks.borderline.has(neighbor)
+      == (borderline_answers(survey.tray, id, grade, neighbor).size > 0)
 }
 
 // The harm that must never happen: one wrong answer makes a confirmed grade wrong.

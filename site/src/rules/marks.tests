@@ -63,6 +63,13 @@ test "only an answer beside the dividing reference makes a piece borderline" {
   expect marks_of(Survey(tray))[5].borderline.is_empty()
 }
 
+test "the answers behind a borderline mark are its reference's ties and contradictions, in order" {
+  var tray = tray_after("5>2 5<3 2=5 5>3 5<2 5<1 6=2 3<5 2>5 5=6 3=5")
+  for number in 6..=14 { tray.set_withdrawn(number, true) }
+  expect borderline_answers(tray, 5, 2, 1).map(made => made.number) == [6, 8, 12]
+  expect borderline_answers(tray, 5, 2, 3).map(made => made.number) == [7, 11, 14]
+}
+
 // The model leaves out each comparison in turn, and works out all that follows from the rest.
 // known[a][b] is 1 if a is at least as clear as b, and 2 if it's clearer.
 fn all_that_follows(comparisons: [Comparison]) -> List<List<Int>> {

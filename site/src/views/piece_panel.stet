@@ -4,6 +4,7 @@ import /site/src/dialogs
 import /site/src/rules/board { Card, card_of }
 import /site/src/rules/comparison { PieceId }
 import /site/src/rules/grading { Finding }
+import /site/src/rules/marks { borderline_answers }
 import /site/src/rules/questions { Focus, Question }
 import /site/src/sitting
 import /site/src/wording
@@ -55,6 +56,14 @@ view MarksOf(card: Card) {
       <li>
         <b>"Borderline with {desk.tray.grades[other]}. "</b>
         "An answer beside {wording.reference(desk.tray, min(grade, other))} said that they look the same, or put it on the other side. That counts even if it was withdrawn."
+        <ol>
+          for made in borderline_answers(desk.tray, card.id, grade, other) {
+            <li>
+              "#{made.number} {wording.judgment(desk.tray, made)}"
+              if made.is_withdrawn { " " <span class="badge">"Withdrawn"</span> }
+            </li>
+          }
+        </ol>
       </li>
     }
   </ul>

@@ -1,5 +1,6 @@
 import test_tabs { css }
-import /site/src/helpers { answer, column, evidence_in, marked, open_with, prompt }
+import /site/src/helpers { answer, card, column, evidence_in, marked, open_on, open_with, prompt }
+import /site/src/rules/helpers as rules
 
 with test_tabs
 
@@ -59,9 +60,9 @@ test "a piece that was put off can be taken up again" {
 test "a card explains its marks, and names each reference that it isn't firm against" {
   tab = open_with("1<2 2<3 3<4 5>2 5=3 5=3 6>1 6<2 7>2")
   tab.click(css(".tile .label", text: "P5"))
-  expect tab.texts(css(".marks li")) == [
+  expect tab.texts(css(".marks > li")) == [
     "Confirmed. Whichever one comparison is left out, the rest still give it this grade.",
-    "Borderline with Milky. An answer beside P3 said that they look the same, or put it on the other side. That counts even if it was withdrawn.",
+    "Borderline with Milky. An answer beside P3 said that they look the same, or put it on the other side. That counts even if it was withdrawn. #5 P5 looks the same as P3 #6 P5 looks the same as P3",
   ]
 
   tab.click("Close")
@@ -83,4 +84,22 @@ test "withdrawing one of two answers takes the mark and leaves the grade, until 
   expect column(tab, 0) == ["P6"] and marked(tab) == ["P7 Confirmed", "P5 Confirmed"]
   for target in ["Close", "Comparisons", "Restore #6", "Board"] { tab.click(target) }
   expect marked(tab) == ["P6 Confirmed", "P7 Confirmed", "P5 Confirmed"]
+}
+
+test "each borderline mark lists its own answers, and says which were withdrawn" {
+  var tray = rules.tray_with("1<2 2<3 3<4 5<2 5>2 5=3", size: 5)
+  tray.set_withdrawn(4, true)
+  tab = open_on(tray)
+  tab.click(css(".tile .label", text: "P5"))
+  expect card(tab) == ["P5", "Cloudy"]
+  expect tab.texts(css(".marks b, .marks ol li")) == [
+    "Not confirmed.",
+    "Borderline with Hazy.",
+    "#4 P5 is clearer than P2 Withdrawn",
+    "Borderline with Milky.",
+    "#6 P5 looks the same as P3",
+  ]
+
+  tab.click("Withdraw #6")
+  expect card(tab) == ["P5", "Cloudy to Opaque"] and tab.count(css(".marks")) == 0
 }
