@@ -2,7 +2,7 @@ import json
 import random
 import test_tabs { BrowserTab, css, open_tab, role, wait }
 import ./desk { Shelf }
-import ./helpers { answer, column, news, open_on, prompt }
+import ./helpers { answer, card, column, news, open_on, prompt }
 import ./rules/comparison { Verdict }
 import ./rules/grading { standing_of }
 import ./rules/helpers as rules
@@ -93,6 +93,15 @@ test "a tray of 500 pieces is checked like a small one" {
   expect tab.is_visible("774 pairs left") and prompt(tab) == "Hold P10 beside P1"
   tab.click("Stop checking")
   expect tab.texts(css(".progress span")) == ["485 of 496 graded", "1 confirmed"]
+}
+
+test "any of 500 pieces can be found, and every match is listed" {
+  set_time_limit(120s)
+  tab = open_on(rules.large_tray(500))
+  tab.type("Find a piece", "p")
+  expect tab.count(css(".choice")) == 500
+  for key in ["4", "9", "enter"] { tab.press(key) }
+  expect card(tab) == ["P49", "Opaque"]
 }
 
 test "a button that's only an icon is named by a tooltip" {
