@@ -84,6 +84,8 @@ These are proved of the code in site/src/rules, for every tray.
   every confirmed grade is right. The references that a piece isn't firm against, and the grades that
   it's borderline with, are just those that the rules above give. Every graded piece is judged for
   marks, and no other. The marks are worked out from the grades, and aren't saved (marks.stet).
+- **The answers behind a borderline mark are just those that make it one,** oldest first. A graded piece
+  has the mark just when there's at least one (marks.stet).
 - **The pairs for a round are just those that aren't firm and have neither piece away** (questions.stet),
   and a check leaves every earlier comparison as it was (changes.stet). Their order is only tested.
 - **A second look withdraws the answers for its pair that disagree with it,** and no others. No other
@@ -131,6 +133,8 @@ These are only tested:
 - That a round is blind: it looks the same on trays with different grades, answers and conflicts. Its
   order, how it ends, and Undo within it. That the board, the cards and the spreadsheet show the marks
   that the rules give, and that older trays open.
+- Finding a piece: the matches and their order, that neither it nor opening a card changes the tray or the
+  bench's pair, that typing answers nothing, and that a round lists no match and opens no card.
 - Dragging, keys, what Undo and Redo bring back, reading and saving the right tray, two tabs at once,
   a tab that's behind, the warnings about unsaved work, and the files.
 - Reading a pasted list, and tidying names.
@@ -141,7 +145,8 @@ These are only tested:
 - Mending a tray that an earlier version saved with a label or a name used twice.
 
 The largest tray that's tested has 500 pieces. There, an answer took about 0.15 seconds, and a check
-under 0.1. Bringing the board back after a round took about 0.35.
+under 0.1. Bringing the board back after a round took about 0.35, and a search that matches all 500
+about 0.25.
 
 ## Settled by the owner
 
@@ -172,6 +177,7 @@ under 0.1. Bringing the board back after a round took about 0.35.
 - A check counts toward the five answers between repeats, so one is often due after a round.
 - A pair can come up a second time in a round, if a conflict takes away a chain that it relied on.
 - A tray that has a check can't be read by an earlier version of the page, so reload any older tab.
+- Closing a card that you found puts you back in "Find a piece". Leave the field to answer with the keys.
 - The order of the pieces within a column means nothing, and can't be changed.
 - A piece that has been compared can't be deleted, since other grades may rest on it. Mark it as away,
   and the page stops asking about it. Undo is forgotten at a reload, at a switch of trays, or when
