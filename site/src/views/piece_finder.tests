@@ -160,3 +160,13 @@ test "the field is beside Undo, and a slash brings it into view from far down th
   list = tab.bounding_box(css("[role=listbox]"))
   expect list.x >= 0.0 and list.x + list.width <= F64(width)
 }
+
+test "on a phone, a long label doesn't push the standings out of the list" {
+  var tray = tray_b()
+  tray.describe_piece(3, Piece { label: "P_1987_0042_0008_Palanga_museum_loan" })
+  tab = open_on(tray)
+  tab.resize(360, 740)
+  tab.type(field, "p")
+  standings = tab.bounding_boxes(css(".choice small"))
+  expect standings.size == 12 and standings.all(box => box.x + box.width <= 360.0)
+}
