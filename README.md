@@ -67,43 +67,49 @@ if a line has no reference or the ladder is out of order.
 
 ## The rules, and what's proved
 
-These are proved of the code in site/src/rules, for every tray.
+A comparison *counts* unless it has been withdrawn, or its pair is part of a listed conflict. A *chain*
+joins comparisons through other pieces: A is clearer than B, and B than C. A *circle* is a chain that
+would make a piece clearer than itself, and a conflict is a circle that the page lists.
 
-- **A piece has a grade only when recorded comparisons place it between that grade's references,**
-  directly or by a chain through other pieces. It does get the grade then, unless it's in a conflict
-  or the comparisons also put it on the wrong side of another reference. So if every answer is right,
-  every grade is. A range such as "Hazy to Milky" is just the grades left open (grading.stet).
-- **The evidence for a piece's card and the spreadsheet is real.** It's a chain of comparisons that
-  still count, from the nearest reference on each side that has one (grading.stet).
-- **Conflicts are real, and are noticed.** Each one that's reported has an answer that must be wrong.
-  Every circle of answers has a pair that's in a reported conflict, so the comparisons that still
-  count have no circle. Just the pairs and the pieces in the reported conflicts are held back, and if
-  every answer is right, none is. If just one is wrong and there's a circle, all that still counts is
+These are proved of the code in site/src/rules, for every tray. That the page shows what the rules work
+out, and asks them for the right change, is only tested.
+
+- **A piece has a grade only when comparisons that count place it between that grade's references,**
+  directly or by a chain. It does get the grade then, unless it's a reference, is in a conflict, or is
+  also on the wrong side of another reference. So if every answer is right, every grade is. A range such
+  as "Hazy to Milky" is just the grades left open (grading.stet).
+- **The evidence for a grade is real.** It's a chain of comparisons that count, from the nearest
+  reference on each side that has one (grading.stet).
+- **Every conflict is real:** one of its answers must be wrong. Its pieces have no grade, and any other
+  piece is affected only if its evidence no longer counts (conflicts.stet, survey.stet).
+- **The comparisons that count never contradict each other.** Not every circle is listed, but each
+  shares a pair with one that is. If there's a circle and just one answer is wrong, all that counts is
   right (conflicts.stet, survey.stet).
-- **A grade is confirmed just when no single comparison decides it.** So if at most one answer is wrong,
-  every confirmed grade is right. The references that a piece isn't firm against, and the grades that
-  it's borderline with, are just those that the rules above give. Every graded piece is judged for
-  marks, and no other. The marks are worked out from the grades, and aren't saved (marks.stet).
-- **The answers behind a borderline mark are just those that make it one,** oldest first. A graded piece
-  has the mark just when there's at least one (marks.stet).
-- **The pairs for a round are just those that aren't firm and have neither piece away** (questions.stet),
-  and a check leaves every earlier comparison as it was (changes.stet). Their order is only tested.
-- **A second look withdraws the answers for its pair that disagree with it,** and no others. No other
-  answer withdraws anything (tray.stet, changes.stet).
-- **A drop is opposed exactly when comparisons that still count speak against it,** and what's offered
-  as the reason is real chains of them. Each comparison of the piece that rules the grade out, alone
-  or by way of other pieces, is among them. A piece that's in a conflict is refused for that instead
-  (dropping.stet).
-- **Replacing a reference puts the new one in, and keeps every comparison** and every piece. So it is
-  with a swap, a split, a merge or a new name. The pieces that such a change leaves without a place
-  are listed with the place that they had, until they have one again or are deleted. The forecast is
-  what then happens to the pieces that had a grade (ladder.stet, changes.stet).
-- **Each two neighboring references are checked.** They count as in order just when comparisons show
-  it. If the comparisons that still count show the opposite or a tie for any two references, then
-  those two are reported, or two within their span are. Each report is real (ladder.stet).
-- **No change to a tray removes a comparison or rewrites its answer,** though it may withdraw or
-  restore one. If adding, editing or deleting a piece is accepted, it does just that, and no change
-  touches any other piece's card (changes.stet).
+- **If at most one answer is wrong, every confirmed grade is right.** The same mistake made twice is two
+  wrong answers. The references that a piece isn't firm against are just those that "Checking the
+  grades" gives. That a piece which is firm against them all is then marked as confirmed is only tested
+  (marks.stet).
+- **A graded piece is borderline just when some answer makes it so,** and the answers given for the mark
+  are just those, oldest first. No other piece has either mark (marks.stet).
+- **A round's pairs are just those that aren't firm and have neither piece away** (questions.stet).
+- **A second look withdraws the answers for its pair that disagree with it,** and no others. A first
+  look, a repeat or a check withdraws nothing. That the bench records each answer as the right one of
+  these four is only tested (tray.stet, changes.stet).
+- **A drop on a column is opposed just when comparisons that count speak against it.** The reasons are
+  real chains, and include each of the piece's own comparisons that rules the grade out. A piece that's
+  in a conflict is refused for that instead (dropping.stet).
+- **Replacing a reference puts the new one in, and keeps every comparison and every piece.** Its forecast
+  is what then happens to the pieces that had a grade. Swapping references, and splitting, merging or
+  renaming a grade, keep them all too (ladder.stet, changes.stet).
+- **A piece that loses its place when the ladder changes is listed for another look,** with the place
+  that it had, until it has one again or is deleted. One that goes straight to another grade isn't
+  listed (ladder.stet, changes.stet).
+- **References that are out of order are reported.** If comparisons that count show two of them tied or
+  the wrong way round, then those two are reported, or a closer pair between them is. Each report is
+  real, and two neighbors are taken to be in order just when comparisons show it (ladder.stet).
+- **No change to a tray removes a comparison or rewrites its answer,** though it may withdraw or restore
+  one. If adding, editing or deleting a piece is accepted, it does just that, and no change touches
+  another piece's card. Undo, Redo and replacing the whole tray are covered below (changes.stet).
 - **Each piece appears exactly once on the board,** with its own label, and is in a column only if
   that's its grade (board.stet).
 - **No two pieces share a label, and no two grades a name,** and only a piece that exists is listed
@@ -112,12 +118,15 @@ These are proved of the code in site/src/rules, for every tray.
 This is proved of the whole page, by the claims at the top of site/src/app.stet. It relies on Stet's
 model of a page, which is experimental.
 
-- **Only Undo, Redo, starting over and restoring a backup can remove a comparison.** Any other save
-  keeps all the comparisons of the tray that it has just read. Only the toolbar and the keyboard's
-  handler call Undo and Redo, and a tray is replaced only after a yes.
+- **Only Undo, Redo, starting over and restoring a backup can remove a comparison.** What's proved is
+  that every other change hands over, to be saved, a tray with all the comparisons that it has just
+  read. That the right tray is read, and that what's handed over is what's stored, is only tested.
+- **Starting over and restoring a backup happen only after a yes,** and only the header and the
+  keyboard can call Undo and Redo.
 
-The proofs say nothing about a call that panics or never ends. Nor do they cover the browser's storage,
-where a save can fail, and two tabs that save within a few milliseconds can lose one change.
+The proofs say nothing about a call that panics or never ends. Nor do they cover the browser's storage.
+There a save can fail, two tabs that save within a few milliseconds can lose one change, and a tray that
+can't be read gives way to a fresh one.
 
 This is checked at run time:
 
@@ -140,8 +149,8 @@ These are only tested:
 - Reading a pasted list, and tidying names.
 - Which questions are asked, that they run out, and that repeats are slipped in and counted. That a
   hunch or a pair of your choosing stays with its own pieces.
-- Which circles are chosen as the conflicts: that one slip makes one, and that it lists no needless
-  answer.
+- Which circles are chosen as the conflicts: that giving the same answer again adds none, and that none
+  lists a needless answer. One slip can be in several, if several later answers contradict it.
 - Mending a tray that an earlier version saved with a label or a name used twice.
 
 The largest tray that's tested has 500 pieces. There, an answer took about 0.15 seconds, and a check
