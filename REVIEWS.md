@@ -59,3 +59,47 @@ references, and 5<1 means that P5 was called clearer than P1.
 - **One slip can make several conflicts.** With 1<2 2<3 3<4 5<1 5>2 5>3 5>4, only #4 need be wrong, and
   it's in three listed circles. Each is real, so this isn't counted as a bug, but README.md said that one
   slip makes one. Should they be shown as one?
+
+## 2027-01-09, of 09e46e0
+
+The code is as it was for the review above, whose bugs aren't repeated here. This one tried what that
+left out, on the built page in Chromium:
+
+- Dragging by mouse and by touch, and answering or undoing in the middle of a drag. Replacing, swapping,
+  splitting and merging, and about 6,000 random clicks, keys and drags, mostly across two tabs. Nothing
+  panicked, and each piece stayed on the board just once.
+- A killed browser, the Back button, blocked storage, a failed save together with a second tab, and
+  restoring the same backup twice.
+- The log's search, a held Enter on an answer, keys after a card has lost the focus, Escape over unsaved
+  edits, and double clicks on "Look again", "Swap" and "Test my eye on an earlier pair".
+- Labels that look like numbers or formulas, and seven grades with long names, down to a width of 320.
+- Pasting 2,000 pieces, which took under a second, and 500 pieces with 136 conflicts, where an answer
+  took 0.14 seconds.
+
+### Bug
+
+1. **After one failed save, a tab erases all that another tab has saved since, with no warning.**
+   - Input: "My tray" has P1 to P6, with 1<2 2<3 3<4. Fill the site's local storage, and in tab A answer
+     5<3. A says that it couldn't be saved. Make room again, and open tab B. There, add P7 and answer 5>3
+     and 5>4, which are saved and make P5 Opaque. Then, in A, answer the bench's question with 5<2.
+   - Right: P7 and B's two answers are kept, or she's asked before either tab's work is dropped. README.md
+     says that a tab that has missed another's save "catches up at its next change", and allows a lost
+     change only between saves a few milliseconds apart. If A's first save doesn't fail, all is kept.
+   - Seen: A never shows B's work, and the saved tray becomes P1 to P6 with 1<2 2<3 3<4 5<3 5<2. P7 and
+     both answers are gone from both tabs, and after a reload. A's warning goes away, B shows none, and
+     B's Undo is disabled. B's saves were six seconds earlier.
+   - Undo in A, in place of that last answer, erases them too, and leaves only 1<2 2<3 3<4.
+
+### For the owner to decide
+
+- **The question before restoring can be read as describing the backup.** With tray B open, choose a
+  backup of 7 pieces and 3 comparisons. It asks "Replace this tray with the backup? It has 12 pieces and
+  11 comparisons." Those are the tray's counts, so an old backup can seem up to date. Should it give both?
+- **The spreadsheet doesn't say that the ladder is out of order.** With 1<2 3<2 3<4 5>1 5<2 5>1 5<2, the
+  page reports P2 and P3 as the wrong way round. The file has P5 as Hazy and confirmed, and no word of
+  that, though P5 may be cloudier than P3, the last of Cloudy. Should the file or its dialog warn her?
+- **A label that looks like a number gets an apostrophe in the spreadsheet.** `2019.10`, `007` and `12/3`
+  are written as `'2019.10`, `'007` and `'12/3`. That stops Excel from changing them, but they no longer
+  match the catalogue's, and README.md doesn't mention it. Is that wanted?
+- **Correcting a label calls off a second look.** In tray B, click "Look again" at #10, open P9 from the
+  bench and change its label. The bench goes to another pair, and doesn't say why. Should the pair stay?
