@@ -2,7 +2,7 @@
 import json
 import random
 import test_tabs { BrowserTab, css, open_tab, wait }
-import ./helpers { answer, column, news, open_with, pick, prompt, ungraded }
+import ./helpers { answer, column, news, open_own, open_with, pick, prompt, ungraded }
 import ./rules/comparison { Verdict }
 import ./rules/helpers as rules
 
@@ -403,4 +403,56 @@ test "a tab that's behind downloads the newest tray, and says how much starting 
   save_unheard(tab, json.encode(rules.tray_with("5<1 6<1 7<1")))
   tab.click("Start over")
   expect tab.is_visible("It has 9 pieces and 3 comparisons.")
+}
+
+// In My tray, she answers 5<3 while the storage is full, and then room is made.
+fn after_a_failed_save() -> BrowserTab {
+  tab = open_own(rules.tray_with("1<2 2<3 3<4", size: 6))
+  tab.set_storage_full(true)
+  answer(tab, "P5 is clearer")
+  tab.set_storage_full(false)
+  tab
+}
+
+// Adds P7, and answers 5>3 and 5>4.
+fn work_in_another_tab() -> BrowserTab {
+  other = open_tab("/")
+  other.click("Add pieces")
+  other.type("Labels", "P7")
+  other.click("Add to the tray")
+  for button in ["P3 is clearer", "P4 is clearer"] { answer(other, button) }
+  other
+}
+
+fn backup_from(tab: BrowserTab) -> Text {
+  for target in ["Download or start over", "Download a backup", "Close"] { tab.click(target) }
+  tab.downloads().last()?.text() else panic("a backup is downloaded")
+}
+
+test "after a failed save, neither an answer nor Undo erases another tab's work, or this one's" {
+  tab = after_a_failed_save()
+  _ = work_in_another_tab()
+  answer(tab, each("P5 is clearer", "Undo"))
+  third = open_tab("/")
+  expect column(third, 4) == ["P5"] and ungraded(third) == ["P6", "P7"]
+  expect backup_from(third) == json.encode(rules.tray_with("1<2 2<3 3<4 5>3 5>4", size: 7))
+  expect tab.has_text(css("body"), "Another tab has changed this tray")
+  expect backup_from(tab) == json.encode(rules.tray_with("1<2 2<3 3<4 5<3", size: 6))
+}
+
+test "with no other tab, the next answer saves the one that couldn't be, and nothing is asked" {
+  tab = after_a_failed_save()
+  expect tab.count(css(".app > .alert")) == 1
+  answer(tab, "P5 is clearer")
+  expect tab.count(css(".app > .alert, dialog")) == 0
+  tab.reload()
+  expect backup_from(tab) == json.encode(rules.tray_with("1<2 2<3 3<4 5<3 5<2", size: 6))
+}
+
+test "a yes to replacing the tray doesn't erase what another tab saved after she was asked" {
+  tab = open_own(rules.tray_with("1<2 2<3 3<4", size: 6))
+  for target in ["Download or start over", "Start over"] { tab.click(target) }
+  other = work_in_another_tab()
+  answer(tab, "Replace it")
+  expect column(other, 4) == ["P5"] and tab.has_text(css("body"), "Another tab")
 }

@@ -14,6 +14,14 @@ pub fn open_on(tray: Tray) -> BrowserTab {
   tab
 }
 
+// Opens the page on this tray as My tray, which a later tab then starts with too.
+pub fn open_own(tray: Tray) -> BrowserTab {
+  tab = open_tab("/")
+  tab.store(:unsent, "amber-own-tray", json.encode(tray))
+  tab.click("My tray")
+  tab
+}
+
 // Presses one of the bench's buttons, and waits until it will take another answer.
 pub fn answer(tab: BrowserTab, button: Str) {
   tab.click(button)
