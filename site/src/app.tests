@@ -207,6 +207,86 @@ test "whenever either tray has work that a reload would lose, the page says so" 
   expect tab.browser_messages().has("Leave site?") == is_warned
 }
 
+// Each of two tabs renames a grade of its own, so that it's plain whose work a name is.
+data Grader { tab: BrowserTab, grade: Int, shelf: Shelf }
+
+type Move = rename | undo | redo | switch_trays | keep_this_tab | keep_the_other
+
+fn grades_shown(tab: BrowserTab) -> List<Text> { tab.texts(css(".grade h2 button")) }
+
+fn grades_saved(tab: BrowserTab, shelf: Shelf) -> List<Text> {
+  saved_tray(tab, shelf).grades.map(name => Text(name))
+}
+
+fn make_move(edit grader: Grader, move: Move, name: Str) {
+  tab = grader.tab
+  match move {
+    :rename => {
+      tab.click(css("[data-grade='{grader.grade}'] h2 button"))
+      tab.type("Rename it", name)
+      tab.click("Rename")
+    }
+    :undo => if tab.is_enabled("Undo") { tab.click("Undo") }
+    :redo => if tab.is_enabled("Redo") { tab.click("Redo") }
+    :switch_trays => {
+      grader.shelf = if grader.shelf == :own { :practice } else { :own }
+      tab.click(if grader.shelf == :own { "My tray" } else { "Practice tray" })
+    }
+    :keep_this_tab => for target in ["Keep this tab's tray", "Keep it"] { tab.click(target) }
+    :keep_the_other => for target in ["Keep the other tab's tray", "Keep it"] { tab.click(target) }
+  }
+}
+
+// These come up in these proportions, and the last two only while there's a choice to make.
+const moves: List<Move> = [
+  :rename, :rename, :rename, :undo, :redo, :switch_trays, :keep_this_tab, :keep_the_other,
+]
+
+test "whichever saves fail, each of two tabs keeps its work until she chooses between them" {
+  set_time_limit(240s)
+  seed = each(1..=6)
+  var dice = random.new(seed)
+  var graders = [0, 4].map(grade => Grader { tab: open_tab("/"), grade, shelf: :practice })
+  if seed % 2 == 0 {
+    for edit grader in graders { make_move(edit grader, :switch_trays, "") }
+  }
+
+  // The names that she has let a tab erase, which wait for its next save.
+  var given_up = Set<(Int, Shelf, Text)>()
+  for at in 0..24 {
+    turn = dice.below(2)
+    (Grader { tab, grade, shelf }, other) = (copy graders[turn], copy graders[1 - turn])
+    must_choose = tab.is_visible("Keep this tab's tray")
+    move = moves[dice.below(moves.size - if must_choose { 0 } else { 2 })]
+    (shown, saved) = (grades_shown(tab), grades_saved(tab, shelf))
+    theirs = grades_shown(other.tab)[other.grade]
+    is_full = dice.below(3) == 0
+    tab.set_storage_full(is_full)
+    make_move(edit graders[turn], move, "Grade {at}")
+    tab.set_storage_full(false)
+    wait(1s)
+
+    (shown_now, saved_now) = (grades_shown(tab), grades_saved(tab, shelf))
+    match move {
+      :keep_this_tab => {
+        expect shown_now == shown and saved_now == if is_full { saved } else { shown }
+        if is_full { given_up.add((turn, shelf, saved[other.grade])) }
+      }
+      :keep_the_other => expect shown_now == saved and saved_now == saved
+      :switch_trays => expect saved_now == saved
+      _ if must_choose => expect shown_now == shown and saved_now == saved
+      else => {
+        is_agreed = given_up.has((turn, shelf, saved[other.grade]))
+        expect is_agreed or saved_now[other.grade] == saved[other.grade]
+        expect is_agreed or grades_shown(other.tab)[other.grade] == theirs
+        if move == :rename {
+          expect (if is_full { shown_now } else { saved_now })[grade] == "Grade {at}"
+        }
+      }
+    }
+  }
+}
+
 fn answers_of(tray: Tray) -> List<(Int, Int, Verdict)> {
   tray.comparisons.map(made => (made.left, made.right, made.verdict))
 }
