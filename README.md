@@ -26,6 +26,10 @@ to **My tray**, list your pieces, and choose a reference for each line between t
 Each tray is saved in the browser. If it can't be, the page says so until it has been, and asks before
 you leave. You can download the grades as CSV, and your own tray as a backup.
 
+If another tab saves the tray while this one has changes that it couldn't save, the two aren't merged.
+This tab says so, and changes nothing until you've chosen which tray to keep. Until then, its downloads
+have its own work. Undo doesn't take the choice back.
+
 ## Finding a piece
 
 **Find a piece,** in the header, searches the labels and notes of the tray that's showing, references
@@ -118,11 +122,14 @@ out, and asks them for the right change, is only tested.
 This is proved of the whole page, by the claims at the top of site/src/app.stet. It relies on Stet's
 model of a page, which is experimental.
 
-- **Only Undo, Redo, starting over and restoring a backup can remove a comparison.** What's proved is
-  that every other change hands over, to be saved, a tray with all the comparisons that it has just
-  read. That the right tray is read, and that what's handed over is what's stored, is only tested.
-- **Starting over and restoring a backup happen only after a yes,** and only the header and the
-  keyboard can call Undo and Redo.
+- **Only Undo, Redo, starting over, restoring a backup and choosing between two tabs' trays can remove a
+  comparison.** What's proved is that every other change hands over, to be saved, a tray with all the
+  comparisons that it has just read. That the right tray is read, and that what's handed over is what's
+  stored, is only tested.
+- **Starting over, restoring a backup and that choice happen only after a yes,** and only the header and
+  the keyboard can call Undo and Redo.
+- **Apart from that choice, nothing is saved until a look for another tab's work has found none in the
+  way.** That the look finds it, after a save has failed, is only tested.
 
 The proofs say nothing about a call that panics or never ends. Nor do they cover the browser's storage.
 There a save can fail, two tabs that save within a few milliseconds can lose one change, and a tray that
@@ -145,7 +152,8 @@ These are only tested:
 - Finding a piece: the matches and their order, that neither it nor opening a card changes the tray or the
   bench's pair, that typing answers nothing, and that a round lists no match and opens no card.
 - Dragging, keys, what Undo and Redo bring back, reading and saving the right tray, two tabs at once,
-  a tab that's behind, the warnings about unsaved work, and the files.
+  a tab that's behind, the warnings about unsaved work, and the files. That whichever saves fail, neither
+  of two tabs loses its work until you've chosen.
 - Reading a pasted list, and tidying names.
 - Which questions are asked, that they run out, and that repeats are slipped in and counted. That a
   hunch or a pair of your choosing stays with its own pieces.
@@ -195,6 +203,8 @@ about 0.25.
   name is just dropped if you close its dialog.
 - A tab that has missed another's save, as a frozen one does, catches up at its next change, and asks
   you to make that again. An answer is kept, if its two pieces still have the labels that you saw.
+- If another tab saves the tray while you're being asked whether to replace it, or which tab's to keep, a
+  yes does nothing, and the page says so.
 - A label or a grade's name is tidied as it's typed: its spaces become plain and single, and invisible
   marks are dropped. One that's saved already, or is in a backup, is left as it is.
 - Labels that differ only in case count as the same, but grades' names don't. An earlier version would

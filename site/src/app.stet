@@ -21,12 +21,19 @@ import ./views/masthead { Masthead }
 import ./views/objection_panel { ObjectionPanel }
 import ./views/piece_panel { PiecePanel }
 import ./views/reference_panel { ReferencePanel }
+import ./views/rival_alert { RivalAlert }
 import ./views/round_parts { Blind, CheckButton }
 import ./views/stone { StonePaints }
 
-// A tray is saved in just four ways, and `desk.change` keeps every comparison. So one is lost only
-// by Undo or Redo, or if she agrees to start over or to restore a backup.
-claim never uses desk.save except [desk.save_change, desk.undo, desk.redo, desk.replace_tray]
+// A tray is saved in just five ways, and `desk.change` keeps every comparison. So one is lost only
+// by Undo or Redo, or if she agrees to start over, to restore a backup or to drop one tab's tray.
+claim never uses desk.save except [
+  desk.save_change,
+  desk.undo,
+  desk.redo,
+  desk.replace_tray,
+  desk.choose,
+]
 
 claim before desk.save_change(next) {
   any desk.newest_tray() returned was { keeps_answers(was.comparisons, next.comparisons) }
@@ -36,7 +43,15 @@ claim never uses Storage.set except [desk.save, desk.take_down]
 claim never uses desk.undo except [commands.press, Masthead]
 claim never uses desk.redo except [commands.press, Masthead]
 claim never uses desk.replace_tray except [files_panel.start_over, files_panel.restore]
-claim before desk.replace_tray(_) { dialog.confirm returned true }
+claim before desk.replace_tray(_, _) { dialog.confirm returned true }
+claim before desk.choose(_, _) { dialog.confirm returned true }
+
+// Short of that choice, nothing is saved without first looking for another tab's work.
+claim before desk.save(_) {
+  desk.may_save() returned true or desk.is_still_rival(_) returned true
+}
+
+claim never uses desk.is_still_rival except [desk.choose]
 
 view Page() {
   <div class="app" on.keydown={commands.press(event)}>
@@ -58,6 +73,7 @@ view Page() {
         }
       </p>
     }
+    <RivalAlert/>
     <main>
       <div class="side">
         <Bench/>

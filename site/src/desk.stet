@@ -16,6 +16,8 @@ import ./rules/tray { LadderChange, Refusal, Tray }
 const undo_steps = 200
 const fresh_practice_tray = practice_tray()
 const shelf_key = "amber-shelf"
+const practice_key = "amber-practice-tray"
+const own_key = "amber-own-tray"
 
 pub type Shelf = practice | own
 
@@ -29,19 +31,30 @@ var history = undo.History<Version>.new(max_steps: undo_steps)
 var latest_check: Comparison? = none
 
 live saved_practice = storage.slot(
-  "amber-practice-tray",
+  practice_key,
   fresh_practice_tray,
   from_text: read_saved,
   on.outside_change: forget(:practice),
 )
 
 live saved_own = storage.slot(
-  "amber-own-tray",
+  own_key,
   Tray(),
   from_text: read_saved,
   area: :unsent,
   on.outside_change: forget(:own),
 )
+
+// Once a save has failed, a slot takes nothing more from other tabs, and would save over their
+// work. So this is what each tray's storage held after this tab's latest try, to tell if they've
+// done any.
+var last_stored = Map<Shelf, Text?>()
+
+// What another tab has saved of the tray that's showing, while this one has changes that it
+// couldn't save. Nothing is changed here until she has chosen between the two.
+pub var rival: Text? = none
+
+live other_tabs = storage.watch("amber-", on.outside_change: look_for_rival())
 
 pub live tray = if @shelf == :own { @saved_own.value } else { @saved_practice.value }
 pub live is_unreadable = @shelf == :own and @saved_own.is_unreadable
@@ -77,10 +90,11 @@ pub fn fresh_tray() -> Tray {
 // Makes a change as one step that can be undone. If it's refused, the tray stays as it was. It's
 // false if this tab had missed another's save, as a frozen one does, and so she must choose again.
 pub fn change(wanted: Change) -> ignorable Bool fails Refusal {
+  if not may_save() { return false }
   seen = copy @tray
   newest = newest_tray()
   if not changes.is_as_meant(wanted, seen, newest) {
-    toasts.show("Another tab had changed this tray, so that wasn't done.", kind: :warning)
+    say_not_done()
     return false
   }
 
@@ -98,17 +112,40 @@ pub fn set_withdrawn(number: Int, is_withdrawn: Bool) -> ignorable Bool {
 
 pub fn change_ladder(wanted: LadderChange) { change(:change_ladder(wanted)) }
 
-// Puts another tray in this one's place, as one step that can be undone.
-pub fn replace_tray(take next: Tray) {
-  read_again()
+// Puts another tray in the place of the one that she was asked about, as one step that can be
+// undone. It's false if another tab has changed that since.
+pub fn replace_tray(doomed: Tray, take next: Tray) -> Bool {
+  if not may_save() { return false }
+  if newest_tray() != doomed {
+    say_not_done()
+    return false
+  }
+
   ladder.settle(edit next)
   step_to(next)
+  true
+}
+
+// Keeps this tab's tray or its rival, and drops the other. It's false if the rival is no longer the
+// one that she was asked about.
+pub fn choose(kept: Tray, seen_rival: Text) -> Bool {
+  if not is_still_rival(seen_rival) {
+    say_not_done()
+    return false
+  }
+
+  // This tab's earlier versions don't have the other tab's work, so Undo would erase it.
+  if kept != @tray { @history.clear() }
+  @rival = none
+  save(kept)
+  true
 }
 
 // What Undo took back, or Redo brought back.
 pub type Retraced = nothing | check(Comparison) | other_change
 
 pub fn undo() -> Retraced {
+  if not may_save() { return :nothing }
   var version = Version { tray: newest_tray(), check: @latest_check }
   undone = led_by(version)
   if not @history.undo(edit version) { return :nothing }
@@ -117,6 +154,7 @@ pub fn undo() -> Retraced {
 }
 
 pub fn redo() -> Retraced {
+  if not may_save() { return :nothing }
   var version = Version { tray: newest_tray(), check: @latest_check }
   if not @history.redo(edit version) { return :nothing }
   return_to(version)
@@ -136,6 +174,7 @@ pub fn take_down(wanted: Shelf) {
   @shelf = wanted
   @history.clear()
   _ = Storage.set(:local, shelf_key, wanted.name)
+  look_for_rival()
 }
 
 // Undo is forgotten when another tab saves the same tray, or it would erase that tab's work.
@@ -143,12 +182,34 @@ fn forget(changed: Shelf) {
   if changed == @shelf { @history.clear() }
 }
 
-fn read_again() {
-  if @shelf == :own { @saved_own.read_again() } else { @saved_practice.read_again() }
+fn stored_text() -> Text? {
+  if @shelf == :own { Storage.get(:unsent, own_key) } else { Storage.get(:local, practice_key) }
+}
+
+fn look_for_rival() {
+  has_failed = if @shelf == :own { @saved_own.has_failed } else { @saved_practice.has_failed }
+  @rival = if has_failed and stored_text() != @last_stored[@shelf] { stored_text() } else { none }
+}
+
+// This looks for itself, since a frozen tab doesn't hear of another's save.
+fn may_save() -> Bool {
+  look_for_rival()
+  if @rival is none { return true }
+  toasts.show("Another tab has changed this tray. First choose which to keep.", kind: :warning)
+  false
+}
+
+fn is_still_rival(seen: Text) -> Bool {
+  look_for_rival()
+  @rival == seen
+}
+
+fn say_not_done() {
+  toasts.show("Another tab had changed this tray, so that wasn't done.", kind: :warning)
 }
 
 pub fn newest_tray() -> Tray {
-  read_again()
+  if @shelf == :own { @saved_own.read_again() } else { @saved_practice.read_again() }
   copy @tray
 }
 
@@ -161,4 +222,5 @@ fn step_to(next: Tray) {
 
 fn save(next: Tray) {
   if @shelf == :own { @saved_own.set(next) } else { @saved_practice.set(next) }
+  @last_stored[@shelf] = stored_text()
 }

@@ -456,3 +456,82 @@ test "a yes to replacing the tray doesn't erase what another tab saved after she
   answer(tab, "Replace it")
   expect column(other, 4) == ["P5"] and tab.has_text(css("body"), "Another tab")
 }
+
+fn keep(tab: BrowserTab, whose: Str) {
+  tab.click("Keep {whose} tab's tray")
+  answer(tab, "Keep it")
+}
+
+test "she's told as soon as the other tab saves, and Cancel leaves both trays as they were" {
+  tab = after_a_failed_save()
+  other = work_in_another_tab()
+  tab.click(each("Keep this tab's tray", "Keep the other tab's tray"))
+  expect tab.is_visible(
+    "This tab's tray has 6 pieces and 4 comparisons. The other tab's has 7 pieces and 5 comparisons."
+  )
+  tab.click("Cancel")
+  expect tab.count(css(".rival")) == 1 and other.count(css(".rival")) == 0
+  expect ungraded(tab) == ["P5", "P6"] and ungraded(other) == ["P6", "P7"]
+}
+
+test "the tray that she keeps is saved for both tabs, and Undo can't bring back the other" {
+  tab = after_a_failed_save()
+  other = work_in_another_tab()
+  (whose, answers, size) = each(("this", "5<3", 6), ("the other", "5>3 5>4", 7))
+  keep(tab, whose)
+  expect tab.count(css(".app > .alert")) == 0
+  expect (if whose == "this" { other } else { tab }).is_disabled("Undo")
+  for holder in [tab, other, open_tab("/")] {
+    expect backup_from(holder) == json.encode(rules.tray_with("1<2 2<3 3<4 {answers}", size: size))
+  }
+}
+
+test "a choice doesn't erase what the other tab saved after she was asked" {
+  tab = after_a_failed_save()
+  other = work_in_another_tab()
+  tab.click(each("Keep this tab's tray", "Keep the other tab's tray"))
+  answer(other, "They look the same")
+  newest = other.stored(:unsent, "amber-own-tray")
+  answer(tab, "Keep it")
+  expect tab.stored(:unsent, "amber-own-tray") == newest and tab.count(css(".rival")) == 1
+}
+
+test "after a failed save, no change erases another tab's work, even if this one hasn't heard of it" {
+  set_time_limit(120s)
+  tab = open_with("5<1 3<2")
+  tab.set_storage_full(true)
+  answer(tab, "They look the same")
+  tab.set_storage_full(false)
+  clicks = each(ways_to_change + [["Undo"], ["Download or start over", "Start over", "Replace it"]])
+  other = json.encode(rules.tray_with("5<1 3<2 6>4"))
+  save_unheard(tab, other)
+  for target in clicks { tab.click(target) }
+  expect tab.stored(:local, "amber-practice-tray") == other and tab.count(css(".rival")) == 1
+}
+
+test "the choice is still to be made after a look at the practice tray" {
+  tab = after_a_failed_save()
+  tab.click("Practice tray")
+  tab.store(:unsent, "amber-own-tray", json.encode(rules.tray_with("6>4")))
+  answer(tab, "They look the same")
+  expect news(tab)[0].starts_with("#34") and tab.count(css(".rival")) == 0
+  tab.click("My tray")
+  expect tab.count(css(".rival")) == 1
+}
+
+test "a tray that can't be read here isn't erased unasked either, and can't be the one that's kept" {
+  tab = after_a_failed_save()
+  tab.store(:unsent, "amber-own-tray", "\{")
+  answer(tab, "P5 is clearer")
+  expect tab.stored(:unsent, "amber-own-tray") == "\{"
+  expect tab.texts(css(".rival button")) == ["Keep this tab's tray"]
+  keep(tab, "this")
+  expect ungraded(open_tab("/")) == ["P5", "P6"]
+}
+
+test "if room was made by clearing the storage, there's nothing to choose" {
+  tab = after_a_failed_save()
+  tab.store(:unsent, "amber-own-tray", none)
+  answer(tab, "P5 is clearer")
+  expect tab.count(css(".app > .alert")) == 0 and news(tab)[0].starts_with("#5")
+}

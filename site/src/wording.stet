@@ -14,6 +14,12 @@ pub fn labels(tray: Tray, ids: [PieceId]) -> Text {
   listed(ids.map(id => tray.pieces[id].label), "and")
 }
 
+// How much work a tray holds, as in "12 pieces and 1 comparison".
+pub fn contents(tray: Tray) -> Text {
+  pieces = tray.pieces.size.with_noun("piece", "pieces")
+  "{pieces} and {tray.comparisons.size.with_noun("comparison", "comparisons")}"
+}
+
 // The two grades that a reference stands between.
 pub fn boundary(tray: Tray, slot: Int) -> Text { "{tray.grades[slot]} and {tray.grades[slot + 1]}" }
 

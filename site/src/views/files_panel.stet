@@ -10,6 +10,7 @@ import /site/src/report
 import /site/src/rules/survey { Survey }
 import /site/src/rules/tray { Tray }
 import /site/src/sitting
+import /site/src/wording
 import ./panel { Panel }
 
 pub view FilesPanel() {
@@ -75,7 +76,7 @@ action start_over() {
 
 fn offer_to_replace(next: Tray, question: Str) {
   doomed = desk.newest_tray()
-  detail = "It has {doomed.pieces.size.with_noun("piece", "pieces")} and {doomed.comparisons.size.with_noun("comparison", "comparisons")}."
+  detail = "It has {wording.contents(doomed)}."
   if not await dialog.confirm(
     question,
     detail: detail,
@@ -85,7 +86,7 @@ fn offer_to_replace(next: Tray, question: Str) {
     return
   }
 
-  desk.replace_tray(next)
+  if not desk.replace_tray(doomed, next) { return }
   sitting.start_afresh()
   dialogs.close()
 }
