@@ -28,6 +28,16 @@ pub fn answer(tab: BrowserTab, button: Str) {
   wait(1s)
 }
 
+// Clicks twice without moving the pointer, so the second click goes to whatever is there by then.
+pub fn click_twice(tab: BrowserTab, target: Str, gap: Duration) {
+  tab.hover(target)
+  for pause in [gap, 1s] {
+    tab.pointer_down()
+    tab.pointer_up()
+    wait(pause)
+  }
+}
+
 pub fn prompt(tab: BrowserTab) -> Text { tab.texts(css(".bench h2")).join("") }
 pub fn news(tab: BrowserTab) -> List<Text> { tab.texts(css(".news p")) }
 
