@@ -1,5 +1,5 @@
 import json
-import test_tabs { BrowserTab, css }
+import test_tabs { BrowserTab, css, open_tab, wait }
 import /site/src/helpers { click_twice, column, open_on }
 import /site/src/rules/helpers as rules
 import /site/src/rules/tray { Tray }
@@ -48,4 +48,52 @@ test "a double click in the log withdraws an answer, and another restores it" {
   expect withdrawn(tab) == [6]
   click_twice(tab, "Restore #6", gap)
   expect withdrawn(tab).is_empty()
+}
+
+// Each is the clicks that lead to a place where answers can be withdrawn, and that place.
+const places: List<(List<Text>, Text)> = [
+  ([], ".another-look"),
+  (["P5, In conflict"], "dialog"),
+  (["P7, Clear"], "dialog"),
+  (["Comparisons"], ".log"),
+]
+
+fn go_to(tab: BrowserTab, clicks: [Text]) {
+  var tray = rules.tray_with("1<2 4<3 5>1 5<1 6>1 6<1 7<8 8<1 8>4", size: 8)
+  tray.set_withdrawn(9, true)
+  tab.store(:local, "amber-practice-tray", json.encode(tray))
+  tab.reload()
+  for target in clicks { tab.click(target) }
+  wait(1s)
+}
+
+test "wherever an answer is withdrawn or restored, a double click does just what one click does" {
+  set_time_limit(240s)
+  tab = open_tab("/")
+  tab.resize(1440, 1200)
+  (clicks, place) = each(places)
+  go_to(tab, clicks)
+  buttons = List
+    .filled_by(9, at => at + 1)
+    .flat_map(number => ["Withdraw", "Restore"].map(verb => (number, "{verb} #{number}")))
+    .map(((number, name)) => (number, css("{place} [aria-label='{name}']")))
+    .filter(((_, button)) => tab.count(button) == 1)
+  expect buttons.size >= 2
+  for (number, button) in buttons {
+    var screens = List<Text>()
+    for way in ["once", "at once", "slowly"] {
+      go_to(tab, clicks)
+      match way {
+        "once" => tab.click(button)
+        "at once" => tab.double_click(button)
+        else => click_twice(tab, button, 400ms)
+      }
+
+      wait(1s)
+      expect withdrawn(tab) == if number == 9 { [] } else { [number, 9] }
+      screens.push(tab.texts(css(".bench h2, dialog h2")).join(" "))
+    }
+
+    expect screens.all(screen => screen == screens[0])
+  }
 }
