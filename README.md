@@ -154,6 +154,8 @@ These are only tested:
 - Dragging, keys, what Undo and Redo bring back, reading and saving the right tray, two tabs at once,
   a tab that's behind, the warnings about unsaved work, and the files. That whichever saves fail, neither
   of two tabs loses its work until you've chosen.
+- That a double click on Withdraw or Restore does just what one click does, in a conflict, on a card and
+  under Comparisons.
 - Reading a pasted list, and tidying names.
 - Which questions are asked, that they run out, and that repeats are slipped in and counted. That a
   hunch or a pair of your choosing stays with its own pieces.
@@ -186,6 +188,8 @@ about 0.25.
 - A piece in a conflict has no grade until a second look or a withdrawal settles it. No comparison of
   a pair in a conflict counts as evidence for any other piece. A circle that shares a pair with a
   listed conflict isn't always listed too, and then its other pieces can keep their grades.
+- A double click on Withdraw or Restore counts as one click. That's whatever the browser counts as one, or
+  two clicks or taps on the same spot within half a second. Each press of a key counts.
 - A repeat comes after five other answers, once the piece in hand is finished, with its sides swapped.
 - A round also hides the pieces' notes, which may name a grade, and turns off "Download or start over".
   A practice piece is still drawn as it is, since the picture is what you judge.

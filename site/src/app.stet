@@ -24,6 +24,7 @@ import ./views/reference_panel { ReferencePanel }
 import ./views/rival_alert { RivalAlert }
 import ./views/round_parts { Blind, CheckButton }
 import ./views/stone { StonePaints }
+import ./withdrawing
 
 // A tray is saved in just five ways, and `desk.change` keeps every comparison. So one is lost only
 // by Undo or Redo, or if she agrees to start over, to restore a backup or to drop one tab's tray.
@@ -52,6 +53,9 @@ claim before desk.save(_) {
 }
 
 claim never uses desk.is_still_rival except [desk.choose]
+
+// Every Withdraw and Restore has to get past the test for a double click.
+claim never uses desk.set_withdrawn except [withdrawing.click]
 
 view Page() {
   <div class="app" on.keydown={commands.press(event)}>

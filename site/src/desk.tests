@@ -181,6 +181,7 @@ fn take_step(tab: BrowserTab, take model: Model, step: Step, name: Text) -> Mode
       at = choice % model.log.size
       tab.click("Comparisons")
       tab.click(css("tbody tr:nth-child({model.log.size - at}) button"))
+      wait(1s)
       model.log[at].is_withdrawn = not model.log[at].is_withdrawn
     }
     :replace_reference(place, choice) => {

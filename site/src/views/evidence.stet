@@ -6,6 +6,7 @@ import /site/src/rules/board { card_of }
 import /site/src/rules/chains { Link }
 import /site/src/rules/comparison { PieceId }
 import /site/src/sitting
+import /site/src/withdrawing
 import /site/src/wording
 import ./stone { Stone, cloudiness_on_board }
 
@@ -42,7 +43,7 @@ view EvidenceRow(link: Link, on.look_again) {
       class="ghost icon small"
       aria-label="Withdraw #{made.number}"
       data-tip="Withdraw this answer"
-      on.click={withdraw(made.number)}
+      on.click={withdraw(event, made.number)}
     >
       <Icon name={icons.eraser}/>
     </button>
@@ -50,8 +51,8 @@ view EvidenceRow(link: Link, on.look_again) {
 }
 
 // The row vanishes, so a toast says where the comparison has gone.
-fn withdraw(number: Int) {
-  if not desk.set_withdrawn(number, true) { return }
+fn withdraw(event: PointerEvent, number: Int) {
+  if not withdrawing.click(event, number, true) { return }
   toasts.show("#{number} is withdrawn. You can restore it under Comparisons.")
 }
 

@@ -5,6 +5,7 @@ import /site/src/desk
 import /site/src/rules/comparison { Comparison }
 import /site/src/rules/conflicts { is_disputed }
 import /site/src/rules/questions
+import /site/src/withdrawing
 import /site/src/wording
 
 data Entry { number: Int, judgment: Text, occasion: Text, status: Text }
@@ -60,7 +61,7 @@ view Toggle(number: Int) {
   <button
     class="ghost small"
     aria-label="{verb} #{number}"
-    on.click={desk.set_withdrawn(number, not made.is_withdrawn)}
+    on.click={withdrawing.click(event, number, not made.is_withdrawn)}
   >
     {verb}
   </button>

@@ -1,4 +1,4 @@
-import test_tabs { css, open_tab }
+import test_tabs { css, open_tab, wait }
 import /site/src/helpers { answer, column, open_with, pick }
 
 with test_tabs
@@ -26,8 +26,17 @@ test "a comparison can be withdrawn and restored, and the grade follows" {
   tab.click("Comparisons")
   tab.click("Withdraw #1")
   expect tab.texts(css("tbody .badge")) == ["Withdrawn"] and tab.is_visible("0 of 5 graded")
+  wait(1s)
   tab.click("Restore #1")
   expect tab.is_visible("1 of 5 graded")
+}
+
+test "quick clicks on two rows both count, and so do quick keys on one" {
+  tab = open_with("5<1 6<1")
+  for target in ["Comparisons", "Withdraw #2", "Withdraw #1"] { tab.click(target) }
+  expect tab.texts(css("tbody .badge")) == ["Withdrawn", "Withdrawn"]
+  for key in ["enter", "enter", "enter"] { tab.press(key) }
+  expect tab.texts(css("tbody .badge")) == ["Withdrawn", "Stands"]
 }
 
 test "replacing a reference leaves the log just as it was" {
