@@ -1,6 +1,6 @@
 import json
 import test_tabs { BrowserTab, css, open_tab }
-import /site/src/helpers { answer, column, open_on, open_with, prompt, spreadsheet }
+import /site/src/helpers { answer, column, open_on, open_own, open_with, prompt, spreadsheet }
 import /site/src/rules/helpers as rules
 
 with test_tabs
@@ -165,4 +165,20 @@ test "a second look that was waiting doesn't carry over to the tray that replace
   tab.click("Start over")
   tab.click("Replace it")
   expect prompt(tab) == "Hold BA-41 beside BA-08"
+}
+
+const advice = "Download a backup first if you may want this tray again."
+
+test "the question before restoring says which counts are the tray's, and which the backup's" {
+  tray_b = rules.tray_with("1<2 2<3 3<4 5>2 5<3 6<1 7>1 7<2 8>2 9<1 9>1", size: 12)
+  tab = open_own(tray_b)
+  tab.click("Download or start over")
+  restore_from(tab, json.encode(rules.tray_with("1<2 2<3 3<4", size: 7)))
+  expect tab.is_visible(
+    "This tray has 12 pieces and 11 comparisons. The backup has 7 pieces and 3 comparisons. {advice}"
+  )
+  tab.click("Cancel")
+  expect tab.stored(:unsent, "amber-own-tray") == json.encode(tray_b) and tab.is_disabled("Undo")
+  tab.click("Start over")
+  expect tab.is_visible("This tray has 12 pieces and 11 comparisons. {advice}")
 }
