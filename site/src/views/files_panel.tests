@@ -2,6 +2,8 @@ import json
 import test_tabs { BrowserTab, css, open_tab }
 import /site/src/helpers { answer, column, open_on, open_own, open_with, prompt, spreadsheet }
 import /site/src/rules/helpers as rules
+import /site/src/rules/piece { Piece }
+import /site/src/rules/tray { Tray }
 
 with test_tabs
 
@@ -181,4 +183,32 @@ test "the question before restoring says which counts are the tray's, and which 
   expect tab.stored(:unsent, "amber-own-tray") == json.encode(tray_b) and tab.is_disabled("Undo")
   tab.click("Start over")
   expect tab.is_visible("This tray has 12 pieces and 11 comparisons. {advice}")
+}
+
+// Trays, each with what should be said of it.
+fn trays() -> List<(Tray, Text)> {
+  var single = Tray()
+  single.add_piece(Piece { label: "A" })
+  var withdrawn = rules.tray_with("5<1 5>1", size: 6)
+  withdrawn.set_withdrawn(1, true)
+  [
+    (Tray(), "0 pieces and 0 comparisons"),
+    (single, "1 piece and 0 comparisons"),
+    (rules.tray_with("1<2", size: 4), "4 pieces and 1 comparison"),
+    (withdrawn, "6 pieces and 2 comparisons"),
+  ]
+}
+
+test "whatever replaces a tray, the question names each tray beside its own counts" {
+  set_time_limit(120s)
+  ((tray, held), is_own) = (each(trays()), each(true, false))
+  tab = if is_own { open_own(tray) } else { open_on(tray) }
+  ending = if is_own and not held.starts_with("0 pieces") { " {advice}" } else { "" }
+  for target in ["Download or start over", "Start over"] { tab.click(target) }
+  expect tab.is_visible("This tray has {held}.{ending}")
+  for (backup, brought) in if is_own { trays() } else { [] } {
+    tab.click("Cancel")
+    restore_from(tab, json.encode(backup))
+    expect tab.is_visible("This tray has {held}. The backup has {brought}.{ending}")
+  }
 }
