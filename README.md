@@ -24,7 +24,9 @@ to **My tray**, list your pieces, and choose a reference for each line between t
   change to the ladder has left without a grade.
 
 Each tray is saved in the browser. If it can't be, the page says so until it has been, and asks before
-you leave. You can download the grades as CSV, and your own tray as a backup.
+you leave. You can download the grades as CSV, and your own tray as a backup. Before you start over or
+restore a backup, you're told how many pieces and comparisons the tray has, and the backup too. If My
+tray has any piece, you're also advised to download a backup first, since Undo doesn't last.
 
 If another tab saves the tray while this one has changes that it couldn't save, the two aren't merged.
 This tab says so, and changes nothing until you've chosen which tray to keep. Until then, its downloads

@@ -403,7 +403,7 @@ test "a tab that's behind downloads the newest tray, and says how much starting 
   expect tab.downloads()[0].text().contains("#2 P6 is clearer than P1")
   save_unheard(tab, json.encode(rules.tray_with("5<1 6<1 7<1")))
   tab.click("Start over")
-  expect tab.is_visible("It has 9 pieces and 3 comparisons.")
+  expect tab.is_visible("This tray has 9 pieces and 3 comparisons.")
 }
 
 // In My tray, she answers 5<3 while the storage is full, and then room is made.

@@ -62,7 +62,7 @@ action restore(file: File) {
 
   text = (await Files.read_text(file)) else ""
   if json.try_decode<Tray>(text) is some(backup) {
-    await offer_to_replace(backup, "Replace this tray with the backup?")
+    await offer_to_replace(backup, "Replace this tray with the backup?", is_backup: true)
   } else {
     toasts.show("That isn't a backup from this page, so nothing has changed.", kind: :error)
   }
@@ -74,9 +74,14 @@ action start_over() {
   await offer_to_replace(desk.fresh_tray(), "Start this tray over?")
 }
 
-fn offer_to_replace(next: Tray, question: Str) {
+fn offer_to_replace(next: Tray, question: Str, is_backup: Bool = false) {
   doomed = desk.newest_tray()
-  detail = "It has {wording.contents(doomed)}."
+  var detail = "This tray has {wording.contents(doomed)}."
+  if is_backup { detail.add(" The backup has {wording.contents(next)}.") }
+  if desk.shelf == :own and not doomed.pieces.is_empty() {
+    detail.add(" Download a backup first if you may want this tray again.")
+  }
+
   if not await dialog.confirm(
     question,
     detail: detail,

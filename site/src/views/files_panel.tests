@@ -149,7 +149,7 @@ test "starting over asks first, and can be undone" {
   tab = open_with("5<1")
   tab.click("Download or start over")
   tab.click("Start over")
-  expect tab.is_visible("It has 9 pieces and 1 comparison.")
+  expect tab.is_visible("This tray has 9 pieces and 1 comparison.")
   tab.click("Cancel")
   expect column(tab, 0) == ["P5"]
   tab.click("Start over")
