@@ -46,3 +46,19 @@ test "a quote that's only part of a note is kept, and doesn't swallow the next r
   expect read("A1\t\"Sun\" pendant\nA2\t\"Big\nA3\t5\"\nA4\t\"Moon\"")
     == [("A1", "\"Sun\" pendant"), ("A2", "\"Big"), ("A3", "5\""), ("A4", "\"Moon\"")]
 }
+
+test "a label in quotes is one cell, even with a line break or a comma in it" {
+  expect read("BA-1\tfirst\n\"BA-2\n\"\tnote\nBA-3\t\"two\nlines\"")
+    == [("BA-1", "first"), ("BA-2", "note"), ("BA-3", "two lines")]
+  expect read("\"BA-2\n\"\tnote\nBA-2") fails Problem.listed_twice("BA-2")
+  expect read(`"MZ-1, a",x`) == [("MZ-1, a", "x")]
+  expect read(`"5"" slab",x`) == [(`5" slab`, "x")]
+}
+
+test "a quote that isn't round a whole label stays as it was typed" {
+  expect read(`"Sun" stone, a gift`) == [(`"Sun" stone`, "a gift")]
+  expect read("A4\t\"Moon\"") == [("A4", `"Moon"`)]
+  expect read("\"MZ-5\nMZ-6") == [(`"MZ-5`, ""), ("MZ-6", "")]
+  expect read(`"5" slab",x`) == [(`"5" slab"`, "x")]
+  expect read("\"A\",1\tx") == [(`"A",1`, "x")]
+}
