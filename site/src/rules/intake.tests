@@ -62,3 +62,40 @@ test "a quote that isn't round a whole label stays as it was typed" {
   expect read(`"5" slab",x`) == [(`"5" slab"`, "x")]
   expect read("\"A\",1\tx") == [(`"A",1`, "x")]
 }
+
+table LabelMark | typed: Str {
+  word          | "bead"
+  space         | " "
+  comma         | ","
+  quote         | "\""
+  tab           | "\t"
+  line_break    | "\n"
+}
+
+// A row's number keeps its label apart from the others, and can be anywhere in it.
+data Pasted { before: List<LabelMark>, after: List<LabelMark>, has_tab: Bool, note: List<Mark>? }
+
+fn spelled(marks: [LabelMark]) -> Text { marks.map(mark => Text(mark.typed)).join("") }
+
+test "each pasted row is one piece, with the whole of its label" (
+  rows: List<Pasted>,
+  is_all_quoted: Bool,
+) {
+  if rows.is_empty() { return }
+  var lines = List<Text>(), expected = List<(Text, Text)>()
+  for at, row in rows {
+    label = "{spelled(row.before)}#{at}#{spelled(row.after)}"
+    is_quoted =
+      is_all_quoted or label.starts_with(`"`) or label.chars.any(it => it is ',' | '\t' | '\n')
+    var line = if is_quoted { "\"{label.replace(`"`, `""`)}\"" } else { label }
+    note = (row.note else []).map(mark => Text(mark.typed)).join("")
+    if row.note is not none {
+      line.add(if row.has_tab or note.has('\n') { "\t{as_copied(note)}" } else { ",{note}" })
+    }
+
+    lines.push(line)
+    expected.push((label.words().list().join(" "), note.replace("\n", " ").trim()))
+  }
+
+  expect read(lines.join("\n")) == expected
+}
