@@ -32,6 +32,17 @@ If another tab saves the tray while this one has changes that it couldn't save, 
 This tab says so, and changes nothing until you've chosen which tray to keep. Until then, its downloads
 have its own work. Undo doesn't take the choice back.
 
+## Adding pieces
+
+Each line is one piece. Its note follows the first tab, or the first comma if the line has no tab.
+
+- **A label that's wholly in quotes, with any quote inside it doubled, is one cell,** even if it has a
+  comma, a tab or a line break. It loses the outer quotes, a doubled quote becomes one, and it's then
+  tidied and checked like any label. Spaces outside the quotes don't matter.
+- **That's the limit: any other quote in a label stays as typed,** as in `"Sun" stone`. So for the label
+  `"Moon"`, write `"""Moon"""`.
+- A note keeps its quotes, unless it's a quoted cell after a tab and has a line break. That's one note.
+
 ## Finding a piece
 
 **Find a piece,** in the header, searches the labels and notes of the tray that's showing, references

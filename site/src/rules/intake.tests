@@ -85,8 +85,9 @@ test "each pasted row is one piece, with the whole of its label" (
   var lines = List<Text>(), expected = List<(Text, Text)>()
   for at, row in rows {
     label = "{spelled(row.before)}#{at}#{spelled(row.after)}"
-    is_quoted =
-      is_all_quoted or label.starts_with(`"`) or label.chars.any(it => it is ',' | '\t' | '\n')
+    is_quoted = is_all_quoted
+      or label.trim().starts_with(`"`)
+      or label.chars.any(it => it is ',' | '\t' | '\n')
     var line = if is_quoted { "\"{label.replace(`"`, `""`)}\"" } else { label }
     note = (row.note else []).map(mark => Text(mark.typed)).join("")
     if row.note is not none {
@@ -98,4 +99,19 @@ test "each pasted row is one piece, with the whole of its label" (
   }
 
   expect read(lines.join("\n")) == expected
+}
+
+test "a quoted label is tidied and checked like any other, and its line breaks count as lines" {
+  expect read("\u{feff} \"A\u{a0} 1\" , x\r\n\"B\"\r\n\"\"\n\"\"\"C\"\"\"")
+    == [("A 1", "x"), ("B", ""), (`"C"`, "")]
+  expect read("\"p5\n\"") fails Problem.label_taken("p5")
+  expect read("\"A\n1\"\tx\n\" \"\tx") fails Problem.no_label(3)
+}
+
+test "a quote inside a note isn't taken for the start of a label" {
+  expect read("A1\t\"Bead\n\"\"B\"\", Nida\"\n\"A2\"") == [("A1", `Bead "B", Nida`), ("A2", "")]
+}
+
+test "a quote that opens a label is closed by the next lone one, even in a later row" {
+  expect read("{each("", " ")}\"A\n\",B\"") == [("A", `B"`)]
 }

@@ -40,6 +40,16 @@ test "a list with a mistake adds nothing, and is kept to be mended" {
   expect tab.value("Labels") == "B\na"
 }
 
+test "a spreadsheet's label that ends in a line break is one piece, with its note" {
+  tab = open_own_tray()
+  tab.click("Add pieces")
+  tab.paste("Labels", "BA-1\tfirst\n\"BA-2\n\"\tnote\nBA-3\t\"two\nlines\"")
+  tab.click("Add to the tray")
+  expect ungraded(tab) == ["BA-1", "BA-2", "BA-3"]
+  tab.click("BA-2, Not placed")
+  expect tab.texts(css("dialog .summary .muted")) == ["note"]
+}
+
 test "neither Undo nor a wish carries over from one tray to the other" {
   tab = open_own_tray()
   add(tab, "A\nB\nC")
