@@ -170,3 +170,28 @@ test "on a phone, a long label doesn't push the standings out of the list" {
   standings = tab.bounding_boxes(css(".choice small"))
   expect standings.size == 12 and standings.all(box => box.x + box.width <= 360.0)
 }
+
+test "a search ignores kinds of space, how an accent is encoded and case, in every field" {
+  set_time_limit(120s)
+  tab = open_tab("/")
+  for target in ["My tray", "Add pieces"] { tab.click(target) }
+  tab.paste("Labels", "MZ 1010\nMZ 101\nGdan\u{301}sk\nStraße 2\nΑΣΑ\nQ7, from\u{a0}Palanga\nR")
+  tab.click("Add to the tray")
+  picker = each(field, "Reference", "Compare it with another piece")
+  if picker != field {
+    tab.click(if picker == "Reference" { "Choose it" } else { "R, Not placed" })
+  }
+
+  for (typed, labels) in [
+    ("MZ\u{a0}101", "MZ 101, MZ 1010"),
+    ("MZ  101", "MZ 101, MZ 1010"),
+    ("Gda\u{144}sk", "Gdan\u{301}sk"),
+    ("STRASSE", "Straße 2"),
+    ("ΑΣ", "ΑΣΑ"),
+    ("from Palanga", "Q7"),
+    ("Gdansk", ""),
+  ] {
+    tab.type(picker, typed)
+    expect tab.texts(css(".choice b")).join(", ") == labels
+  }
+}
