@@ -3,13 +3,18 @@ import widgets/combobox
 import /site/src/desk
 import /site/src/dialogs
 import /site/src/round
-import ./piece_picker { Choice, matching }
+import /site/src/rules/search { matching }
+import ./piece_picker { Choice }
 
 // A match shows its grade, so a round has none. The field isn't disabled then, or the digits of a
 // label that she typed after "/" would answer the bench.
 pub view PieceFinder() {
   var search = ""
-  live matches = if round.is_on { [] } else { matching(desk.tray.pieces.keys(), @search) }
+  live matches = if round.is_on {
+    []
+  } else {
+    matching(desk.tray, desk.tray.pieces.keys(), @search)
+  }
 
   <div class="finder" role="search">
     <combobox.Combobox
