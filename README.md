@@ -48,8 +48,12 @@ Each line is one piece. Its note follows the first tab, or the first comma if th
 **Find a piece,** in the header, searches the labels and notes of the tray that's showing, references
 included. The key / moves to it, unless you're typing or a dialog is open.
 
-- A whole label comes first, then part of a label, then a note, in any case of letters. Ties are in the
-  order that the pieces were added. Each match shows where it stands.
+- A whole label comes first, then part of a label, then a note. Ties are in the order that the pieces were
+  added. Each match shows where it stands.
+- Whatever "Add pieces" would call the same label matches as a whole label, even in a spreadsheet's quotes.
+  No match depends on kinds and runs of spaces, invisible marks, how an accent is encoded, or the case of
+  letters. Accents count, so `Gdansk` doesn't find Gdańsk. The other fields that pick a piece match in
+  the same way.
 - A click on a match, or Enter for the highlighted one, opens its card and empties the field. Escape closes
   the list, and a switch of trays empties the field.
 - The two pieces on the bench open their cards too, by a click or from the keyboard.
@@ -162,8 +166,9 @@ These are only tested:
 - That a round is blind: it looks the same on trays with different grades, answers and conflicts. Its
   order, how it ends, and Undo within it. That the board, the cards and the spreadsheet show the marks
   that the rules give, and that older trays open.
-- Finding a piece: the matches and their order, that neither it nor opening a card changes the tray or the
-  bench's pair, that typing answers nothing, and that a round lists no match and opens no card.
+- Finding a piece: the matches and their order, however a label or a note is spelled. That neither it nor
+  opening a card changes the tray or the bench's pair, that typing answers nothing, and that a round lists
+  no match and opens no card.
 - Dragging, keys, what Undo and Redo bring back, reading and saving the right tray, two tabs at once,
   a tab that's behind, the warnings about unsaved work, and the files. That whichever saves fail, neither
   of two tabs loses its work until you've chosen.
@@ -223,9 +228,11 @@ about 0.25.
 - If another tab saves the tray while you're being asked whether to replace it, or which tab's to keep, a
   yes does nothing, and the page says so.
 - A label or a grade's name is tidied as it's typed: its spaces become plain and single, and invisible
-  marks are dropped. One that's saved already, or is in a backup, is left as it is.
-- Labels that differ only in case count as the same, but grades' names don't. An earlier version would
-  restore a backup that repeated either. If the browser still holds such a tray, it opens with
+  marks are dropped, apart from the two joiners that change how letters are drawn. One that's saved
+  already, or is in a backup, is left as it is.
+- Labels that differ only in case, or in how an accent is encoded, count as the same, but grades' names
+  don't. Case follows Unicode's default rules, so ß is ss, but the Turkish İ isn't i. An earlier version
+  would restore a backup that repeated either. If the browser still holds such a tray, it opens with
   "(duplicate)" after each repeat. If a saved tray can't be read at all, the page starts afresh.
 - A real piece has no photograph. It's an outline on the bench, and is drawn to match its grade on the
   board.

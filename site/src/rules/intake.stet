@@ -36,6 +36,12 @@ fn on_one_line(note: Str) -> Text {
   unicode.trim(note.replace("\t", " ").replace("\n", " ").replace("\u{2028}", " "))
 }
 
+// What's inside a label that's wholly in quotes, as it is when a spreadsheet's cell is pasted.
+pub fn unquoted(label: Str) -> Text? {
+  (inside, rest) = try cut_quoted_label(label)
+  if read_name(rest) is none { inside } else { none }
+}
+
 // The label that `text` begins with, if that's wholly in quotes, and all that follows it.
 fn cut_quoted_label(text: Str) -> (Text, Str)? {
   (label, rest) = try cut_quoted(unicode.split_prefix_where(text, is_padding).1)

@@ -56,3 +56,13 @@ test "whatever can't be added because it's a piece's label finds that piece firs
   expect read_pieces(tray, search, :honey) fails Problem.label_taken(_)
   expect matching(tray, [1, 2], search).first() == 2
 }
+
+test "a label's own quotes are found as typed, and an empty search lists the choices in order" {
+  var tray = Tray()
+  for piece in read_pieces(tray, "A, the \"Moon\"\n\"\"\"Moon\"\"\"\nMoonstone", :honey) {
+    tray.add_piece(piece)
+  }
+
+  expect matching(tray, [1, 2, 3], `"moon"`) == [2, 1]
+  expect matching(tray, [3, 1], each("", "\u{a0}\u{200b}")) == [3, 1]
+}
