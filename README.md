@@ -178,7 +178,7 @@ These are only tested:
 - Which questions are asked, that they run out, and that repeats are slipped in and counted. That a
   hunch or a pair of your choosing stays with its own pieces.
 - Which circles are chosen as the conflicts: that giving the same answer again adds none, and that none
-  lists a needless answer. One slip can be in several, if several later answers contradict it.
+  lists a needless answer.
 - Mending a tray that an earlier version saved with a label or a name used twice.
 
 The largest tray that's tested has 500 pieces. There, an answer took about 0.15 seconds, and a check
@@ -196,6 +196,11 @@ about 0.25.
 - **A saved tray that can't be read isn't offered as a download.** The page says that it can't be read,
   and starts afresh. The browser keeps the text, but only a developer could get at it.
 - **The spreadsheet doesn't protect a label such as MAR12,** which Excel may read as a date.
+- **In the spreadsheet, a label such as 2019.10 has a leading apostrophe,** so that Excel can't change it.
+- **The spreadsheet doesn't say that the ladder is out of order.** Only the page does.
+- **One slip can be listed in several conflicts,** if several other answers contradict it.
+- **A pair that you asked for stays on the bench when one of its pieces is marked as away.** It's called
+  off when one of their labels is corrected.
 
 ## Where the brief was silent
 
@@ -219,12 +224,13 @@ about 0.25.
 - Closing a card that you found puts you back in "Find a piece". Leave the field to answer with the keys.
 - The order of the pieces within a column means nothing, and can't be changed.
 - A piece that has been compared can't be deleted, since other grades may rest on it. Mark it as away,
-  and the page stops asking about it. Undo is forgotten at a reload, at a switch of trays, or when
-  another tab saves the tray.
+  and the page stops asking about it, except in a pair that you asked for. Undo is forgotten at a reload,
+  at a switch of trays, or when this tab takes in another's save.
 - You're asked before you lose edits to a piece's card, or a list that you haven't added. A grade's new
   name is just dropped if you close its dialog.
 - A tab that has missed another's save, as a frozen one does, catches up at its next change, and asks
-  you to make that again. An answer is kept, if its two pieces still have the labels that you saw.
+  you to make that again. An answer is kept, if its two pieces still have the labels that you saw. If it
+  has unsaved changes of its own, it has you choose between the two trays instead.
 - If another tab saves the tray while you're being asked whether to replace it, or which tab's to keep, a
   yes does nothing, and the page says so.
 - A label or a grade's name is tidied as it's typed: its spaces become plain and single, and invisible
@@ -242,8 +248,9 @@ about 0.25.
 | In site/src | |
 |-|-|
 | rules/ | Types and plain functions, with the claims. Read comparison, chains, conflicts, survey and grading, in that order, and then deciders, firmness and marks. changes has all that can be done to a tray |
-| desk.stet | The saved trays, Undo, and what's derived from them |
+| desk.stet | The saved trays, Undo, what another tab has saved, and what's derived from them |
 | sitting.stet | Which question is on the bench |
+| withdrawing.stet | Which clicks on Withdraw and Restore count |
 | round.stet | The round of checks, and what Undo does to it |
 | views/ | Each part of the page, with its styles and its tests |
 

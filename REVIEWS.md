@@ -1,5 +1,8 @@
 # Reviews
 
+Every point in the two reviews below has since been fixed, or settled by the owner. README.md says what
+holds now.
+
 ## 2027-01-09, of 39f8d7f
 
 Tried on the built page in Chromium, with real clicks and keys, at widths from 390 to 1440:

@@ -40,6 +40,20 @@ test "however a pair came to the bench, undoing its answer brings it back" {
   }
 }
 
+test "a pair that she asked for stays when a piece is away, and goes when its label is corrected" {
+  tab = open_with("1<2 2<3 3<4")
+  make_wish(tab, :compare)
+  for target in ["Open the card of P8", "Edit", "It's away, so don't ask about it", "Save"] {
+    tab.click(target)
+  }
+
+  expect bench(tab)[0] == "Hold P8 beside P9"
+  tab.click("Edit")
+  tab.type("Label", "Q8")
+  tab.click("Save")
+  expect bench(tab)[0] == "Hold P5 beside P3"
+}
+
 fn drag_to_opaque(tab: BrowserTab) {
   tab.press_in("Move P8", "space")
   tab.press("up")

@@ -60,6 +60,12 @@ test "the spreadsheet's last two columns have the marks" {
   ]
 }
 
+test "the spreadsheet keeps Excel from changing a label that looks like a number" {
+  var tray = Tray()
+  tray.add_piece(Piece { label: "2019.10" })
+  expect spreadsheet(open_on(tray))[1] == "'2019.10,,,Not placed,,,"
+}
+
 test "a backup is restored, and downloads again just as it was" {
   backup = json.encode(rules.tray_with("5>2 5<3"))
   tab = open_own_files()
