@@ -88,7 +88,7 @@ pub fn fresh_tray() -> Tray {
 }
 
 // Makes a change as one step that can be undone. If it's refused, the tray stays as it was. It's
-// false if this tab had missed another's save, as a frozen one does, and so she must choose again.
+// false if another tab's save is in the way, as when this one was frozen and missed it.
 pub fn change(wanted: Change) -> ignorable Bool fails Refusal {
   if not may_save() { return false }
   seen = copy @tray
@@ -135,7 +135,7 @@ pub fn choose(kept: Tray, seen_rival: Text) -> Bool {
   }
 
   // This tab's earlier versions don't have the other tab's work, so Undo would erase it.
-  if kept != @tray { @history.clear() }
+  if read_saved(seen_rival) == kept { @history.clear() }
   @rival = none
   save(kept)
   true

@@ -487,6 +487,13 @@ test "the tray that she keeps is saved for both tabs, and Undo can't bring back 
   }
 }
 
+test "Undo can't erase the other tab's answer once she has kept it, even if it's the same as hers" {
+  tab = after_a_failed_save()
+  answer(open_tab("/"), "P5 is clearer")
+  keep(tab, "the other")
+  expect tab.is_disabled("Undo")
+}
+
 test "a choice doesn't erase what the other tab saved after she was asked" {
   tab = after_a_failed_save()
   other = work_in_another_tab()
