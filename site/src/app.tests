@@ -1,12 +1,10 @@
-import json
 import random
 import test_tabs { BrowserTab, css, open_tab, role, wait }
 import ./desk { Shelf }
-import ./helpers { answer, card, column, news, open_on, prompt }
+import ./helpers { answer, card, column, news, open_on, prompt, saved_tray }
 import ./rules/comparison { Verdict }
 import ./rules/grading { standing_of }
 import ./rules/helpers as rules
-import ./rules/practice { practice_tray }
 import ./rules/survey { Survey }
 import ./rules/tray { Tray }
 import ./wording
@@ -156,17 +154,6 @@ test "she's still told after she has dismissed the notice, and is asked before s
   expect tab.has_text(css("body"), "save")
   tab.reload()
   expect tab.browser_messages() == ["Leave site?"]
-}
-
-fn saved_tray(tab: BrowserTab, shelf: Shelf) -> Tray {
-  saved = if shelf == :own {
-    tab.stored(:unsent, "amber-own-tray")
-  } else {
-    tab.stored(:local, "amber-practice-tray")
-  }
-
-  text = saved else return if shelf == :own { Tray() } else { practice_tray() }
-  json.try_decode<Tray>(text) else panic("what's saved keeps a tray's rules")
 }
 
 type Event = change | undo | switch_trays | fill_storage | free_storage | dismiss_notice

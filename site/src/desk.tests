@@ -2,7 +2,10 @@
 import json
 import random
 import test_tabs { BrowserTab, css, open_tab, wait }
-import ./helpers { answer, column, news, open_own, open_with, pick, prompt, ungraded }
+import ./helpers {
+  add_pieces, answer, backup_from, column, news, open_empty, open_own, open_with, pick, prompt,
+  restore_backup, save_unheard, store, stored, ungraded,
+}
 import ./rules/comparison { Verdict }
 import ./rules/helpers as rules
 
@@ -14,6 +17,8 @@ data Answer { left: Text, right: Text, verdict: Verdict, is_withdrawn: Bool = fa
 data Model { pieces: List<Text>, references: List<Text?>, log: List<Answer> }
 
 const script = "1<2 2<3 3<4 5>1 5<2 6>2 6<3 7>4"
+
+fn opening_backup() -> Text { json.encode(rules.tray_with(script)) }
 
 fn opening_model() -> Model {
   Model {
@@ -143,13 +148,6 @@ fn Answer.winner(self) -> Text? {
   if @verdict == :alike { none } else if @verdict == :left_clearer { @left } else { @right }
 }
 
-fn restore_backup(tab: BrowserTab) {
-  tab.click("Download or start over")
-  tab.add_file("backup.json", "application/json", json.encode(rules.tray_with(script)).bytes)
-  tab.type(css("input[type=file]"), "backup.json")
-  tab.click("Replace it")
-}
-
 // Takes a step that changes the tray, on the page and in the model. It's none if the page doesn't
 // offer that step now. `name` is one that hasn't been used.
 fn take_step(tab: BrowserTab, take model: Model, step: Step, name: Text) -> Model? {
@@ -205,9 +203,7 @@ fn take_step(tab: BrowserTab, take model: Model, step: Step, name: Text) -> Mode
       _ = model.references.remove(choice % slots)
     }
     :add_piece => {
-      tab.click("Add pieces")
-      tab.type("Labels", name)
-      tab.click("Add to the tray")
+      add_pieces(tab, name)
       model.pieces.push(name)
     }
     :delete_piece(choice) => {
@@ -229,7 +225,7 @@ fn take_step(tab: BrowserTab, take model: Model, step: Step, name: Text) -> Mode
     }
     :restore_backup => {
       if model == opening_model() { return none }
-      restore_backup(tab)
+      restore_backup(tab, opening_backup())
       model = opening_model()
     }
     :undo | :redo | :reload => return none
@@ -239,9 +235,8 @@ fn take_step(tab: BrowserTab, take model: Model, step: Step, name: Text) -> Mode
 }
 
 fn sit_through(steps: [Step]) {
-  tab = open_tab("/")
-  tab.click("My tray")
-  restore_backup(tab)
+  tab = open_empty()
+  restore_backup(tab, opening_backup())
   tab.reload()
   var model = opening_model(), past = List<Model>(), future = List<Model>()
   for at, step in steps {
@@ -325,12 +320,7 @@ test "they follow it through two conflicts, a new ladder, and the ways to take t
 test "an answer is added to what another tab has saved, even before this one has heard of that" {
   tab = open_with("5<1")
   answer(tab, "P1 is clearer")
-  tab.store(
-    :local,
-    "amber-practice-tray",
-    json.encode(rules.tray_with("5<1 1<2 6>4")),
-    is_heard: false,
-  )
+  save_unheard(tab, json.encode(rules.tray_with("5<1 1<2 6>4")))
   answer(tab, "P2 is clearer")
   expect news(tab)[0] == "#4 P2 is clearer than P3." and column(tab, 4) == ["P6"]
 }
@@ -338,12 +328,7 @@ test "an answer is added to what another tab has saved, even before this one has
 test "Undo doesn't take back another tab's answer, even before this one has heard of it" {
   tab = open_with("5<1")
   answer(tab, "P1 is clearer")
-  tab.store(
-    :local,
-    "amber-practice-tray",
-    json.encode(rules.tray_with("5<1 1<2 6>4")),
-    is_heard: false,
-  )
+  save_unheard(tab, json.encode(rules.tray_with("5<1 1<2 6>4")))
   tab.click("Undo")
   tab.reload()
   expect column(tab, 4) == ["P6"]
@@ -352,16 +337,10 @@ test "Undo doesn't take back another tab's answer, even before this one has hear
 test "Undo is kept when another tab saves the other tray" {
   tab = open_with("5<1")
   answer(tab, "P1 is clearer")
-  other = open_tab("/")
-  other.click("My tray")
-  restore_backup(other)
+  other = open_empty()
+  restore_backup(other, opening_backup())
   wait(1s)
   expect column(other, 1) == ["P5"] and tab.is_enabled("Undo")
-}
-
-// Saves a tray as another tab would while this one is frozen, so that this one doesn't hear of it.
-fn save_unheard(tab: BrowserTab, text: Str) {
-  tab.store(:local, "amber-practice-tray", text, is_heard: false)
 }
 
 test "an answer isn't recorded for other pieces than the two that the bench named" {
@@ -391,7 +370,7 @@ test "a tab that's behind changes no piece or grade that it didn't show, and say
   other = json.encode(rules.tray_with("6>4 3<2")).replace("P", "Q").replace("Hazy", "Flom")
   save_unheard(tab, other)
   tab.click(clicks[clicks.size - 1])
-  expect tab.stored(:local, "amber-practice-tray") == other
+  expect stored(tab, :practice) == other
   expect tab.has_text(css("body"), "Another tab") and not tab.has_text(css("body"), "is withdrawn")
 }
 
@@ -418,16 +397,9 @@ fn after_a_failed_save() -> BrowserTab {
 // Adds P7, and answers 5>3 and 5>4.
 fn work_in_another_tab() -> BrowserTab {
   other = open_tab("/")
-  other.click("Add pieces")
-  other.type("Labels", "P7")
-  other.click("Add to the tray")
+  add_pieces(other, "P7")
   for button in ["P3 is clearer", "P4 is clearer"] { answer(other, button) }
   other
-}
-
-fn backup_from(tab: BrowserTab) -> Text {
-  for target in ["Download or start over", "Download a backup", "Close"] { tab.click(target) }
-  tab.downloads().last()?.text() else panic("a backup is downloaded")
 }
 
 test "after a failed save, neither an answer nor Undo erases another tab's work, or this one's" {
@@ -499,9 +471,9 @@ test "a choice doesn't erase what the other tab saved after she was asked" {
   other = work_in_another_tab()
   tab.click(each("Keep this tab's tray", "Keep the other tab's tray"))
   answer(other, "They look the same")
-  newest = other.stored(:unsent, "amber-own-tray")
+  newest = stored(other, :own)
   answer(tab, "Keep it")
-  expect tab.stored(:unsent, "amber-own-tray") == newest and tab.count(css(".rival")) == 1
+  expect stored(tab, :own) == newest and tab.count(css(".rival")) == 1
 }
 
 test "after a failed save, no change erases another tab's work, even if this one hasn't heard of it" {
@@ -514,13 +486,13 @@ test "after a failed save, no change erases another tab's work, even if this one
   other = json.encode(rules.tray_with("5<1 3<2 6>4"))
   save_unheard(tab, other)
   for target in clicks { tab.click(target) }
-  expect tab.stored(:local, "amber-practice-tray") == other and tab.count(css(".rival")) == 1
+  expect stored(tab, :practice) == other and tab.count(css(".rival")) == 1
 }
 
 test "the choice is still to be made after a look at the practice tray" {
   tab = after_a_failed_save()
   tab.click("Practice tray")
-  tab.store(:unsent, "amber-own-tray", json.encode(rules.tray_with("6>4")))
+  store(tab, :own, json.encode(rules.tray_with("6>4")))
   answer(tab, "They look the same")
   expect news(tab)[0].starts_with("#34") and tab.count(css(".rival")) == 0
   tab.click("My tray")
@@ -529,9 +501,9 @@ test "the choice is still to be made after a look at the practice tray" {
 
 test "a tray that can't be read here isn't erased unasked either, and can't be the one that's kept" {
   tab = after_a_failed_save()
-  tab.store(:unsent, "amber-own-tray", "\{")
+  store(tab, :own, "\{")
   answer(tab, "P5 is clearer")
-  expect tab.stored(:unsent, "amber-own-tray") == "\{"
+  expect stored(tab, :own) == "\{"
   expect tab.texts(css(".rival button")) == ["Keep this tab's tray"]
   keep(tab, "this")
   expect ungraded(open_tab("/")) == ["P5", "P6"]
@@ -539,7 +511,7 @@ test "a tray that can't be read here isn't erased unasked either, and can't be t
 
 test "if room was made by clearing the storage, there's nothing to choose" {
   tab = after_a_failed_save()
-  tab.store(:unsent, "amber-own-tray", none)
+  store(tab, :own, none)
   answer(tab, "P5 is clearer")
   expect tab.count(css(".app > .alert")) == 0 and news(tab)[0].starts_with("#5")
 }

@@ -1,7 +1,10 @@
 // The ticket's cases, and the rest of what a round does.
 import json
 import test_tabs { BrowserTab, css, open_tab, wait }
-import ./helpers { answer, column, marked, news, open_on, pick, prompt, spreadsheet }
+import ./helpers {
+  answer, column, marked, news, open_empty, open_on, open_own, pick, prompt, restore_backup,
+  spreadsheet,
+}
 import ./rules/helpers as rules
 import ./rules/piece { Piece }
 import ./rules/tray { Tray }
@@ -297,13 +300,9 @@ test "Redo gives a check again, and the round goes on or ends as it did" {
 
 test "undoing the restoring of a backup opens no round, even if that only added a check" {
   var tray = tray_of(tray_a)
-  tab = open_tab("/")
-  tab.click("My tray")
+  tab = open_empty()
   for _ in 0..2 {
-    tab.click("Download or start over")
-    tab.add_file("backup.json", "application/json", json.encode(tray).bytes)
-    tab.type(css("input[type=file]"), "backup.json")
-    tab.click("Replace it")
+    restore_backup(tab, json.encode(tray))
     tray.record(6, 1, :left_clearer, :check)
   }
 
@@ -313,9 +312,7 @@ test "undoing the restoring of a backup opens no round, even if that only added 
 }
 
 test "if a check can't be saved, she's told how to get to a backup" {
-  tab = open_tab("/")
-  tab.store(:unsent, "amber-own-tray", json.encode(tray_of(tray_a)))
-  tab.click("My tray")
+  tab = open_own(tray_of(tray_a))
   begin(tab)
   tab.set_storage_full(true)
   check(tab, "6<1 7>1")

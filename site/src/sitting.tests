@@ -1,6 +1,6 @@
 import json
 import test_tabs { BrowserTab, css, wait }
-import ./helpers { open_with, pick }
+import ./helpers { open_with, pick, store }
 import ./rules/helpers as rules
 
 with test_tabs
@@ -85,7 +85,7 @@ test "no wish carries over to other pieces that have the same ids" {
   script = "1<2 2<3 3<4 5<1 5>1"
   tab = open_with(script)
   make_wish(tab, each(Wish.all))
-  tab.store(:local, "amber-practice-tray", json.encode(rules.tray_with(script)).replace("P", "Q"))
+  store(tab, :practice, json.encode(rules.tray_with(script)).replace("P", "Q"))
   wait(1s)
   before_reload = bench(tab)
   tab.reload()

@@ -1,24 +1,12 @@
 import test_tabs { BrowserTab, css, open_tab, role }
-import /site/src/helpers { answer, column, pick, prompt, ungraded }
+import /site/src/helpers { add_pieces, answer, column, open_empty, pick, prompt, store, ungraded }
 
 with test_tabs
 
-fn open_own_tray() -> BrowserTab {
-  tab = open_tab("/")
-  tab.click("My tray")
-  tab
-}
-
-fn add(tab: BrowserTab, labels: Str) {
-  tab.click("Add pieces")
-  tab.type("Labels", labels)
-  tab.click("Add to the tray")
-}
-
 test "a curator sets up her own tray, which is still there after a reload" {
-  tab = open_own_tray()
+  tab = open_empty()
   expect prompt(tab) == "Your tray is empty"
-  add(tab, "A, Bead\nB\nC")
+  add_pieces(tab, "A, Bead\nB\nC")
   expect ungraded(tab) == ["A", "B", "C"] and prompt(tab) == "Choose your references"
 
   tab.click("Choose it")
@@ -30,9 +18,9 @@ test "a curator sets up her own tray, which is still there after a reload" {
 }
 
 test "a list with a mistake adds nothing, and is kept to be mended" {
-  tab = open_own_tray()
-  add(tab, "A")
-  add(tab, "B\na")
+  tab = open_empty()
+  add_pieces(tab, "A")
+  add_pieces(tab, "B\na")
   expect tab.texts(css("dialog [role=alert]")) == ["a is in the tray already."]
   tab.click("Close")
   expect ungraded(tab) == ["A"]
@@ -41,7 +29,7 @@ test "a list with a mistake adds nothing, and is kept to be mended" {
 }
 
 test "a spreadsheet's label that ends in a line break is one piece, with its note" {
-  tab = open_own_tray()
+  tab = open_empty()
   tab.click("Add pieces")
   tab.paste("Labels", "BA-1\tfirst\n\"BA-2\n\"\tnote\nBA-3\t\"two\nlines\"")
   tab.click("Add to the tray")
@@ -51,8 +39,8 @@ test "a spreadsheet's label that ends in a line break is one piece, with its not
 }
 
 test "neither Undo nor a wish carries over from one tray to the other" {
-  tab = open_own_tray()
-  add(tab, "A\nB\nC")
+  tab = open_empty()
+  add_pieces(tab, "A\nB\nC")
   tab.click("A, Not placed")
   pick(tab, "Compare it with another piece", "C")
   expect prompt(tab) == "Hold A beside C"
@@ -61,15 +49,15 @@ test "neither Undo nor a wish carries over from one tray to the other" {
 }
 
 test "a saved tray that can't be read is reported" {
-  tab = open_own_tray()
-  tab.store(:unsent, "amber-own-tray", "\{")
+  tab = open_empty()
+  store(tab, :own, "\{")
   tab.reload()
   expect tab.has_text(css(".app > .alert"), "can't be read")
 }
 
 test "she's asked before a reload loses a list that she hasn't added yet" {
-  tab = open_own_tray()
-  add(tab, "A")
+  tab = open_empty()
+  add_pieces(tab, "A")
   tab.reload()
   expect tab.browser_messages().is_empty()
   tab.click("Add pieces")
@@ -79,22 +67,22 @@ test "she's asked before a reload loses a list that she hasn't added yet" {
 }
 
 test "a piece isn't added again because its label was pasted with another kind of space" {
-  tab = open_own_tray()
-  add(tab, "MZ 101")
-  add(tab, "MZ\u{a0}101")
+  tab = open_empty()
+  add_pieces(tab, "MZ 101")
+  add_pieces(tab, "MZ\u{a0}101")
   expect ungraded(tab) == ["MZ 101"]
 }
 
 test "wherever a name is typed, one that would look just like another's is refused" {
   set_time_limit(120s)
-  tab = open_own_tray()
-  add(tab, "MZ 101\nB")
+  tab = open_empty()
+  add_pieces(tab, "MZ 101\nB")
   tab.click("Clear")
   tab.type("Rename it", "MZ 101")
   tab.click("Rename")
   twin = each("MZ  101", "MZ\u{a0}101", "MZ \u{2009}101", "M\u{ad}Z 101", "\u{202a}MZ 101\u{200b}")
   match each("new piece", "label", "grade") {
-    "new piece" => add(tab, twin)
+    "new piece" => add_pieces(tab, twin)
     "label" => {
       tab.click("B, Not placed")
       tab.click("Edit")

@@ -1,28 +1,25 @@
 import json
 import test_tabs { BrowserTab, css, open_tab, wait }
-import /site/src/helpers { click_twice, column, open_on }
+import /site/src/helpers { click_twice, column, open_on, saved_tray, store, stored, tray_of_twelve }
 import /site/src/rules/helpers as rules
 import /site/src/rules/tray { Tray }
 
 with test_tabs
 
-fn open_wide(script: Str, size: Int) -> BrowserTab {
-  tab = open_on(rules.tray_with("1<2 2<3 3<4 {script}", size: size))
+fn open_wide(tray: Tray) -> BrowserTab {
+  tab = open_on(tray)
   tab.resize(1440, 1200)
   tab
 }
 
-fn open_tray_b() -> BrowserTab { open_wide("5>2 5<3 6<1 7>1 7<2 8>2 9<1 9>1", 12) }
-
 fn withdrawn(tab: BrowserTab) -> List<Int> {
-  saved = json.try_decode<Tray>(tab.stored(:local, "amber-practice-tray") else "")
-    else panic("a tray is saved")
-  saved.comparisons.filter(made => made.is_withdrawn).map(made => made.number)
+  expect stored(tab, :practice) is not none
+  saved_tray(tab, :practice).comparisons.filter(made => made.is_withdrawn).map(made => made.number)
 }
 
 test "a double click on an eraser settles one conflict, and a later click settles the next" {
   set_time_limit(120s)
-  tab = open_wide("5>1 5<1 6>1 6<1", 6)
+  tab = open_wide(rules.tray_with("1<2 2<3 3<4 5>1 5<1 6>1 6<1", size: 6))
   click_twice(tab, "Withdraw #4", each(80ms, 300ms))
   expect withdrawn(tab) == [4] and column(tab, 0) == ["P5"] and tab.is_visible("P6, In conflict")
   tab.click("Withdraw #6")
@@ -31,7 +28,7 @@ test "a double click on an eraser settles one conflict, and a later click settle
 
 test "a double click on a card's eraser withdraws one answer, which one Undo brings back" {
   set_time_limit(120s)
-  tab = open_tray_b()
+  tab = open_wide(tray_of_twelve())
   tab.click("P5, Cloudy")
   click_twice(tab, "Withdraw #4", each(80ms, 300ms))
   expect withdrawn(tab) == [4]
@@ -41,7 +38,7 @@ test "a double click on a card's eraser withdraws one answer, which one Undo bri
 
 test "a double click in the log withdraws an answer, and another restores it" {
   set_time_limit(120s)
-  tab = open_tray_b()
+  tab = open_wide(tray_of_twelve())
   tab.click("Comparisons")
   gap = each(80ms, 300ms)
   click_twice(tab, "Withdraw #6", gap)
@@ -61,7 +58,7 @@ const places: List<(List<Text>, Text)> = [
 fn go_to(tab: BrowserTab, clicks: [Text]) {
   var tray = rules.tray_with("1<2 4<3 5>1 5<1 6>1 6<1 7<8 8<1 8>4", size: 8)
   tray.set_withdrawn(9, true)
-  tab.store(:local, "amber-practice-tray", json.encode(tray))
+  store(tab, :practice, json.encode(tray))
   tab.reload()
   for target in clicks { tab.click(target) }
   wait(1s)

@@ -1,29 +1,24 @@
 import json
 import test_tabs { BrowserTab, css, open_tab }
-import /site/src/helpers { answer, column, open_on, open_own, open_with, prompt, spreadsheet }
+import /site/src/helpers {
+  backup_from, choose_backup, column, open_empty, open_on, open_own, open_with, prompt,
+  restore_backup, spreadsheet, store, stored, tray_of_twelve,
+}
 import /site/src/rules/helpers as rules
 import /site/src/rules/piece { Piece }
 import /site/src/rules/tray { Tray }
 
 with test_tabs
 
-fn restore_from(tab: BrowserTab, text: Str) {
-  tab.add_file("backup.json", "application/json", text.bytes)
-  tab.type(css("input[type=file]"), "backup.json")
-}
-
 fn open_own_files() -> BrowserTab {
-  tab = open_tab("/")
-  tab.click("My tray")
+  tab = open_empty()
   tab.click("Download or start over")
   tab
 }
 
 test "the spreadsheet gives a grade only to a piece that has one" {
   tab = open_with("5>2 5<3 6>3 7<1 7>1")
-  tab.click("Download or start over")
-  tab.click("Download the grades")
-  lines = tab.downloads()[0].text().replace(`"`, "").lines().map(line => Text(line))
+  lines = spreadsheet(tab)
   expect lines.size == 10
     and lines[0] == "Label,Note,Grade,Status,Evidence,Confirmed,Borderline with"
   expect tab.downloads()[0].body.starts_with("\u{feff}")
@@ -39,11 +34,7 @@ test "the spreadsheet gives a grade only to a piece that has one" {
 test "the spreadsheet's evidence is the whole of each chain, and nothing withdrawn" {
   var tray = rules.tray_with("5>2 6>2 5=6 5<4 7<3 5<7")
   tray.set_withdrawn(1, true)
-  tab = open_on(tray)
-  tab.click("Download or start over")
-  tab.click("Download the grades")
-  row = tab.downloads()[0].text().replace(`"`, "").lines().map(line => Text(line))[5]
-  expect row
+  expect spreadsheet(open_on(tray))[5]
     == "P5,,Cloudy,Graded,#2 P6 is cloudier than P2; #3 P5 looks the same as P6; #6 P5 is clearer than P7; #5 P7 is clearer than P3,No,"
 }
 
@@ -68,13 +59,10 @@ test "the spreadsheet keeps Excel from changing a label that looks like a number
 
 test "a backup is restored, and downloads again just as it was" {
   backup = json.encode(rules.tray_with("5>2 5<3"))
-  tab = open_own_files()
-  restore_from(tab, backup)
-  tab.click("Replace it")
+  tab = open_empty()
+  restore_backup(tab, backup)
   expect column(tab, 2) == ["P5"]
-  tab.click("Download or start over")
-  tab.click("Download a backup")
-  expect tab.downloads()[0].text() == backup
+  expect backup_from(tab) == backup
 }
 
 // This is as the page wrote it before there were checks.
@@ -89,12 +77,11 @@ const older_tray = """
   """
 
 test "an older backup or saved tray opens, and gets its marks" {
-  tab = open_own_files()
+  tab = open_empty()
   if each(true, false) {
-    restore_from(tab, older_tray)
-    tab.click("Replace it")
+    restore_backup(tab, older_tray)
   } else {
-    tab.store(:unsent, "amber-own-tray", older_tray)
+    store(tab, :own, older_tray)
     tab.reload()
   }
 
@@ -103,27 +90,23 @@ test "an older backup or saved tray opens, and gets its marks" {
 
 test "a backup has the work that the browser wouldn't store" {
   backup = json.encode(rules.tray_with("5>2 5<3"))
-  tab = open_own_files()
+  tab = open_empty()
   tab.set_storage_full(true)
-  restore_from(tab, backup)
-  tab.click("Replace it")
+  restore_backup(tab, backup)
   expect tab.has_text(css(".app > .alert"), "Download a backup")
-  tab.click("Download or start over")
-  tab.click("Download a backup")
-  expect tab.downloads()[0].text() == backup
+  expect backup_from(tab) == backup
 }
 
 test "a restored backup doesn't list a piece for another look if it has a grade" {
-  tab = open_own_files()
+  tab = open_empty()
   listed = `"unsettled":[[5,{"grade":"Hazy"}],[6,{"grade":"Milky"}]]`
-  restore_from(tab, json.encode(rules.tray_with("5<1")).replace(`"unsettled":[]`, listed))
-  tab.click("Replace it")
+  restore_backup(tab, json.encode(rules.tray_with("5<1")).replace(`"unsettled":[]`, listed))
   expect tab.texts(css(".unsettled li")) == ["P6 was Milky"]
 }
 
 test "a file that isn't a backup changes nothing" {
   tab = open_own_files()
-  restore_from(
+  choose_backup(
     tab,
     each("", "[]", json.encode(rules.tray_with("")).replace("[1,2,3,4]", "[1,1,3,4]")),
   )
@@ -139,14 +122,14 @@ test "a backup that's been edited to repeat a name, or to list an unknown piece,
   )
 
   tab = open_own_files()
-  restore_from(tab, json.encode(rules.tray_with("5<1 6>4")).replace(sound, edited))
+  choose_backup(tab, json.encode(rules.tray_with("5<1 6>4")).replace(sound, edited))
   expect tab.is_visible("That isn't a backup from this page, so nothing has changed.")
   expect prompt(tab) == "Your tray is empty"
 }
 
 test "such a backup that the browser holds already still opens, with its labels told apart" {
   tab = open_own_files()
-  tab.store(:unsent, "amber-own-tray", json.encode(rules.tray_with("5<1 6>4")).replace("P6", "P5"))
+  store(tab, :own, json.encode(rules.tray_with("5<1 6>4")).replace("P6", "P5"))
   tab.reload()
   expect column(tab, 0) == ["P5"] and column(tab, 4) == ["P5 (duplicate)"]
 }
@@ -178,15 +161,14 @@ test "a second look that was waiting doesn't carry over to the tray that replace
 const advice = "Download a backup first if you may want this tray again."
 
 test "the question before restoring says which counts are the tray's, and which the backup's" {
-  tray_b = rules.tray_with("1<2 2<3 3<4 5>2 5<3 6<1 7>1 7<2 8>2 9<1 9>1", size: 12)
-  tab = open_own(tray_b)
+  tab = open_own(tray_of_twelve())
   tab.click("Download or start over")
-  restore_from(tab, json.encode(rules.tray_with("1<2 2<3 3<4", size: 7)))
+  choose_backup(tab, json.encode(rules.tray_with("1<2 2<3 3<4", size: 7)))
   expect tab.is_visible(
     "This tray has 12 pieces and 11 comparisons. The backup has 7 pieces and 3 comparisons. {advice}"
   )
   tab.click("Cancel")
-  expect tab.stored(:unsent, "amber-own-tray") == json.encode(tray_b) and tab.is_disabled("Undo")
+  expect stored(tab, :own) == json.encode(tray_of_twelve()) and tab.is_disabled("Undo")
   tab.click("Start over")
   expect tab.is_visible("This tray has 12 pieces and 11 comparisons. {advice}")
 }
@@ -214,7 +196,7 @@ test "whatever replaces a tray, the question names each tray beside its own coun
   expect tab.is_visible("This tray has {held}.{ending}")
   for (backup, brought) in if is_own { trays() } else { [] } {
     tab.click("Cancel")
-    restore_from(tab, json.encode(backup))
+    choose_backup(tab, json.encode(backup))
     expect tab.is_visible("This tray has {held}. The backup has {brought}.{ending}")
   }
 }

@@ -1,5 +1,5 @@
 import test_tabs { css, open_tab, wait }
-import /site/src/helpers { answer, column, open_with, pick }
+import /site/src/helpers { answer, open_with, pick }
 
 with test_tabs
 

@@ -1,5 +1,5 @@
 import test_tabs { BrowserTab, css, open_tab, role, wait }
-import /site/src/helpers { answer, card, open_on, pick, prompt }
+import /site/src/helpers { answer, card, open_on, pick, prompt, stored, tray_of_twelve }
 import /site/src/rules/helpers as rules
 import /site/src/rules/piece { Piece }
 import /site/src/rules/tray { Tray }
@@ -8,8 +8,8 @@ with test_tabs
 
 const field = "Find a piece"
 
-fn tray_b() -> Tray {
-  var tray = rules.tray_with("1<2 2<3 3<4 5>2 5<3 6<1 7>1 7<2 8>2 9<1 9>1", size: 12)
+fn tray_with_a_note() -> Tray {
+  var tray = tray_of_twelve()
   tray.describe_piece(5, Piece { label: "P5", note: "Was boxed with P1" })
   tray
 }
@@ -17,7 +17,7 @@ fn tray_b() -> Tray {
 fn found(tab: BrowserTab) -> List<Text> { tab.texts(role(:option)) }
 
 test "a whole label comes first, then part of one, then a note, and Enter opens the first" {
-  tab = open_on(tray_b())
+  tab = open_on(tray_with_a_note())
   tab.type(field, "p1")
   expect found(tab) == [
     "P1 Reference between Clear and Hazy",
@@ -45,7 +45,7 @@ test "a whole label beats an earlier piece's, and ties are in the order of addin
 }
 
 test "each match says where it stands, and with none Enter opens nothing" {
-  tab = open_on(tray_b())
+  tab = open_on(tray_with_a_note())
   for (typed, shown) in [
     ("P8", "P8 Cloudy to Opaque"),
     ("p9", "P9 In conflict"),
@@ -62,14 +62,14 @@ test "each match says where it stands, and with none Enter opens nothing" {
 }
 
 test "Escape closes the list, and Enter then opens nothing" {
-  tab = open_on(tray_b())
+  tab = open_on(tray_with_a_note())
   tab.type(field, "p1")
   for key in ["escape", "enter"] { tab.press(key) }
   expect found(tab).is_empty() and card(tab).is_empty() and tab.value(field) == "p1"
 }
 
 test "after a slash, the bench's keys are just text, even in a round" {
-  tab = open_on(tray_b())
+  tab = open_on(tray_with_a_note())
   is_checking = each(false, true)
   if is_checking { answer(tab, "Check the grades") }
   asked = prompt(tab)
@@ -85,7 +85,7 @@ test "after a slash, the bench's keys are just text, even in a round" {
 }
 
 test "the help lists the slash, which does nothing in a dialog, and is text in a field" {
-  tab = open_on(tray_b())
+  tab = open_on(tray_with_a_note())
   tab.press("?")
   expect tab.has_text(css("dialog dl"), "Find a piece") and tab.texts(css("dialog kbd")).has("/")
   tab.press("/")
@@ -98,19 +98,19 @@ test "the help lists the slash, which does nothing in a dialog, and is text in a
 }
 
 test "a click on a match opens its card over the Comparisons tab, and changes nothing" {
-  tab = open_on(tray_b())
+  tab = open_on(tray_with_a_note())
   for target in ["Ask me later", "Comparisons"] { tab.click(target) }
-  (asked, saved) = (prompt(tab), tab.stored(:local, "amber-practice-tray"))
+  (asked, saved) = (prompt(tab), stored(tab, :practice))
   tab.type(field, "P7")
   tab.click(css(".choice"))
   expect card(tab) == ["P7", "Hazy"]
   tab.click("Close")
   expect tab.is_visible(css(".log")) and tab.is_disabled("Undo") and tab.value(field) == ""
-  expect prompt(tab) == asked and tab.stored(:local, "amber-practice-tray") == saved
+  expect prompt(tab) == asked and stored(tab, :practice) == saved
 }
 
 test "a switch of trays empties the field, which then searches the other tray" {
-  tab = open_on(tray_b())
+  tab = open_on(tray_with_a_note())
   tab.type(field, "p1")
   tab.click("My tray")
   expect tab.value(field) == ""
@@ -119,7 +119,7 @@ test "a switch of trays empties the field, which then searches the other tray" {
 }
 
 test "the matches follow what another tab does" {
-  first = open_on(tray_b())
+  first = open_on(tray_with_a_note())
   second = open_tab("/")
   first.type(field, "P5")
   pick(second, field, "P5")
@@ -128,7 +128,7 @@ test "the matches follow what another tab does" {
 }
 
 test "a round lists no match and opens no card, whatever was typed before it or during it" {
-  tab = open_on(tray_b())
+  tab = open_on(tray_with_a_note())
   tab.type(field, "P5")
   tab.press("escape")
   answer(tab, "Check the grades")
@@ -162,7 +162,7 @@ test "the field is beside Undo, and a slash brings it into view from far down th
 }
 
 test "on a phone, a long label doesn't push the standings out of the list" {
-  var tray = tray_b()
+  var tray = tray_with_a_note()
   tray.describe_piece(3, Piece { label: "P_1987_0042_0008_Palanga_museum_loan" })
   tab = open_on(tray)
   tab.resize(360, 740)
