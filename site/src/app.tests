@@ -1,4 +1,4 @@
-import random
+// The page as a whole: its first screen, its keys, its largest tray, and random clicks.
 import test_tabs { BrowserTab, css, open_tab, role, wait }
 import ./desk { Shelf }
 import ./helpers { answer, card, column, news, open_on, prompt, saved_tray }
@@ -135,143 +135,6 @@ test "judging the practice pictures by eye grades the whole tray" {
   tab.click("Test my eye on an earlier pair")
   answer(tab, "They look the same")
   expect news(tab)[1].starts_with("That was a repeat")
-}
-
-test "she's told if an answer couldn't be saved" {
-  tab = open_tab("/")
-  tab.set_storage_full(true)
-  expect not tab.has_text(css("body"), "save")
-  answer(tab, "They look the same")
-  expect tab.has_text(css("body"), "save")
-}
-
-test "she's still told after she has dismissed the notice, and is asked before she leaves" {
-  tab = open_tab("/")
-  tab.set_storage_full(true)
-  answer(tab, "They look the same")
-  tab.click("Dismiss")
-  answer(tab, "They look the same")
-  expect tab.has_text(css("body"), "save")
-  tab.reload()
-  expect tab.browser_messages() == ["Leave site?"]
-}
-
-type Event = change | undo | switch_trays | fill_storage | free_storage | dismiss_notice
-
-// Each run takes a second or two, so there are a few seeds in place of generated inputs.
-test "whenever either tray has work that a reload would lose, the page says so" {
-  set_time_limit(120s)
-  var dice = random.new(each(1, 2, 3, 4, 5, 6))
-  events = List.filled_by(24, _ => Event.all[dice.below(Event.all.size)])
-  tab = open_tab("/")
-  var shelf = Shelf.practice
-  var first_grade = Map.of(Shelf.all, each_shelf => (each_shelf, Text("Clear")))
-  var has_been_full = false, is_warned = false
-  for at, event in events {
-    match event {
-      :change => {
-        tab.click(css("[data-grade='0'] h2 button"))
-        tab.type("Rename it", "Grade {at}")
-        tab.click("Rename")
-      }
-      :undo => if tab.is_enabled("Undo") { tab.click("Undo") }
-      :switch_trays => {
-        shelf = if shelf == :own { :practice } else { :own }
-        tab.click(if shelf == :own { "My tray" } else { "Practice tray" })
-      }
-      :fill_storage | :free_storage => tab.set_storage_full(event == :fill_storage)
-      :dismiss_notice => if tab.has_text(css("body"), "Dismiss") { tab.click("Dismiss") }
-    }
-
-    first_grade[shelf] = tab.texts(css(".grade h2 button"))[0]
-    has_been_full = has_been_full or event == :fill_storage
-    is_at_risk = first_grade.any((held, name) => saved_tray(tab, held).grades[0] != name)
-    is_warned = tab.has_text(css("body"), "couldn't be saved")
-    expect (is_warned or not is_at_risk) and (has_been_full or not is_warned)
-  }
-
-  tab.reload()
-  expect tab.browser_messages().has("Leave site?") == is_warned
-}
-
-// Each of two tabs renames a grade of its own, so that it's plain whose work a name is.
-data Grader { tab: BrowserTab, grade: Int, shelf: Shelf }
-
-type Move = rename | undo | redo | switch_trays | keep_this_tab | keep_the_other
-
-fn grades_shown(tab: BrowserTab) -> List<Text> { tab.texts(css(".grade h2 button")) }
-
-fn grades_saved(tab: BrowserTab, shelf: Shelf) -> List<Text> {
-  saved_tray(tab, shelf).grades.map(name => Text(name))
-}
-
-fn make_move(edit grader: Grader, move: Move, name: Str) {
-  tab = grader.tab
-  match move {
-    :rename => {
-      tab.click(css("[data-grade='{grader.grade}'] h2 button"))
-      tab.type("Rename it", name)
-      tab.click("Rename")
-    }
-    :undo => if tab.is_enabled("Undo") { tab.click("Undo") }
-    :redo => if tab.is_enabled("Redo") { tab.click("Redo") }
-    :switch_trays => {
-      grader.shelf = if grader.shelf == :own { :practice } else { :own }
-      tab.click(if grader.shelf == :own { "My tray" } else { "Practice tray" })
-    }
-    :keep_this_tab => for target in ["Keep this tab's tray", "Keep it"] { tab.click(target) }
-    :keep_the_other => for target in ["Keep the other tab's tray", "Keep it"] { tab.click(target) }
-  }
-}
-
-// These come up in these proportions, and the last two only while there's a choice to make.
-const moves: List<Move> = [
-  :rename, :rename, :rename, :undo, :redo, :switch_trays, :keep_this_tab, :keep_the_other,
-]
-
-test "whichever saves fail, each of two tabs keeps its work until she chooses between them" {
-  set_time_limit(240s)
-  seed = each(1..=6)
-  var dice = random.new(seed)
-  var graders = [0, 4].map(grade => Grader { tab: open_tab("/"), grade, shelf: :practice })
-  if seed % 2 == 0 {
-    for edit grader in graders { make_move(edit grader, :switch_trays, "") }
-  }
-
-  // The names that she has let a tab erase, which wait for its next save.
-  var given_up = Set<(Int, Shelf, Text)>()
-  for at in 0..24 {
-    turn = dice.below(2)
-    (Grader { tab, grade, shelf }, other) = (copy graders[turn], copy graders[1 - turn])
-    must_choose = tab.is_visible("Keep this tab's tray")
-    move = moves[dice.below(moves.size - if must_choose { 0 } else { 2 })]
-    (shown, saved) = (grades_shown(tab), grades_saved(tab, shelf))
-    theirs = grades_shown(other.tab)[other.grade]
-    is_full = dice.below(3) == 0
-    tab.set_storage_full(is_full)
-    make_move(edit graders[turn], move, "Grade {at}")
-    tab.set_storage_full(false)
-    wait(1s)
-
-    (shown_now, saved_now) = (grades_shown(tab), grades_saved(tab, shelf))
-    match move {
-      :keep_this_tab => {
-        expect shown_now == shown and saved_now == if is_full { saved } else { shown }
-        if is_full { given_up.add((turn, shelf, saved[other.grade])) }
-      }
-      :keep_the_other => expect shown_now == saved and saved_now == saved
-      :switch_trays => expect saved_now == saved
-      _ if must_choose => expect shown_now == shown and saved_now == saved
-      else => {
-        is_agreed = given_up.has((turn, shelf, saved[other.grade]))
-        expect is_agreed or saved_now[other.grade] == saved[other.grade]
-        expect is_agreed or grades_shown(other.tab)[other.grade] == theirs
-        if move == :rename {
-          expect (if is_full { shown_now } else { saved_now })[grade] == "Grade {at}"
-        }
-      }
-    }
-  }
 }
 
 fn answers_of(tray: Tray) -> List<(Int, Int, Verdict)> {

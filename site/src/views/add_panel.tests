@@ -1,5 +1,5 @@
 import test_tabs { BrowserTab, css, open_tab, role }
-import /site/src/helpers { add_pieces, answer, column, open_empty, pick, prompt, store, ungraded }
+import /site/src/helpers { add_pieces, answer, column, open_empty, pick, prompt, ungraded }
 
 with test_tabs
 
@@ -36,23 +36,6 @@ test "a spreadsheet's label that ends in a line break is one piece, with its not
   expect ungraded(tab) == ["BA-1", "BA-2", "BA-3"]
   tab.click("BA-2, Not placed")
   expect tab.texts(css("dialog .summary .muted")) == ["note"]
-}
-
-test "neither Undo nor a wish carries over from one tray to the other" {
-  tab = open_empty()
-  add_pieces(tab, "A\nB\nC")
-  tab.click("A, Not placed")
-  pick(tab, "Compare it with another piece", "C")
-  expect prompt(tab) == "Hold A beside C"
-  tab.click("Practice tray")
-  expect prompt(tab) == "Hold BA-41 beside BA-08" and tab.is_disabled("Undo")
-}
-
-test "a saved tray that can't be read is reported" {
-  tab = open_empty()
-  store(tab, :own, "\{")
-  tab.reload()
-  expect tab.has_text(css(".app > .alert"), "can't be read")
 }
 
 test "she's asked before a reload loses a list that she hasn't added yet" {

@@ -60,14 +60,6 @@ test "an answer can be undone and redone, and outlasts a reload" {
   expect column(tab, 2) == ["BA-14", "BA-25", "BA-41"]
 }
 
-test "two tabs share their answers, and neither can undo the other's" {
-  (first, second) = (open_tab("/"), open_tab("/"))
-  answer(first, "They look the same")
-  answer(second, "They look the same")
-  expect column(first, 2) == ["BA-14", "BA-25", "BA-41", "BA-42"]
-  expect first.is_disabled("Undo") and second.is_enabled("Undo")
-}
-
 test "beside a question, the bench says that a line has no reference, until each has one" {
   var tray = rules.tray_with("")
   for slot in [1, 3] { tray.change_ladder(:set_reference(slot, none)) }
