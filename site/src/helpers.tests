@@ -70,6 +70,12 @@ pub fn add_pieces(tab: BrowserTab, list: Str) {
   tab.click("Add to the tray")
 }
 
+pub fn rename_grade(tab: BrowserTab, grade: Int, name: Str) {
+  tab.click(css("[data-grade='{grade}'] h2 button"))
+  tab.type("Rename it", name)
+  tab.click("Rename")
+}
+
 // Chooses a file to restore, in the dialog that's open already, and doesn't answer the question.
 pub fn choose_backup(tab: BrowserTab, text: Str) {
   tab.add_file("backup.json", "application/json", text.bytes)
@@ -105,6 +111,8 @@ pub fn click_twice(tab: BrowserTab, target: Str, gap: Duration) {
 
 pub fn prompt(tab: BrowserTab) -> Text { tab.texts(css(".bench h2")).join("") }
 pub fn news(tab: BrowserTab) -> List<Text> { tab.texts(css(".news p")) }
+
+pub fn grades(tab: BrowserTab) -> List<Text> { tab.texts(css(".grade h2 button")) }
 
 pub fn column(tab: BrowserTab, grade: Int) -> List<Text> {
   tab.texts(css("[data-grade='{grade}'] .label"))

@@ -5,8 +5,8 @@ import random
 import test_tabs { BrowserTab, css, open_tab, wait }
 import ./desk { Shelf }
 import ./helpers {
-  add_pieces, answer, backup_from, column, news, open_empty, open_own, open_with, prompt,
-  restore_backup, save_unheard, saved_tray, store, stored, ungraded,
+  add_pieces, answer, backup_from, column, grades, news, open_empty, open_own, open_with, prompt,
+  rename_grade, restore_backup, save_unheard, saved_tray, store, stored, ungraded,
 }
 import ./rules/helpers as rules
 
@@ -224,8 +224,6 @@ data Grader { tab: BrowserTab, grade: Int, shelf: Shelf }
 
 type Move = rename | undo | redo | switch_trays | keep_this_tab | keep_the_other
 
-fn grades_shown(tab: BrowserTab) -> List<Text> { tab.texts(css(".grade h2 button")) }
-
 fn grades_saved(tab: BrowserTab, shelf: Shelf) -> List<Text> {
   saved_tray(tab, shelf).grades.map(name => Text(name))
 }
@@ -233,11 +231,7 @@ fn grades_saved(tab: BrowserTab, shelf: Shelf) -> List<Text> {
 fn make_move(edit grader: Grader, move: Move, name: Str) {
   tab = grader.tab
   match move {
-    :rename => {
-      tab.click(css("[data-grade='{grader.grade}'] h2 button"))
-      tab.type("Rename it", name)
-      tab.click("Rename")
-    }
+    :rename => rename_grade(tab, grader.grade, name)
     :undo => if tab.is_enabled("Undo") { tab.click("Undo") }
     :redo => if tab.is_enabled("Redo") { tab.click("Redo") }
     :switch_trays => {
@@ -270,15 +264,15 @@ test "whichever saves fail, each of two tabs keeps its work until she chooses be
     (Grader { tab, grade, shelf }, other) = (copy graders[turn], copy graders[1 - turn])
     must_choose = tab.is_visible("Keep this tab's tray")
     move = moves[dice.below(moves.size - if must_choose { 0 } else { 2 })]
-    (shown, saved) = (grades_shown(tab), grades_saved(tab, shelf))
-    theirs = grades_shown(other.tab)[other.grade]
+    (shown, saved) = (grades(tab), grades_saved(tab, shelf))
+    theirs = grades(other.tab)[other.grade]
     is_full = dice.below(3) == 0
     tab.set_storage_full(is_full)
     make_move(edit graders[turn], move, "Grade {at}")
     tab.set_storage_full(false)
     wait(1s)
 
-    (shown_now, saved_now) = (grades_shown(tab), grades_saved(tab, shelf))
+    (shown_now, saved_now) = (grades(tab), grades_saved(tab, shelf))
     match move {
       :keep_this_tab => {
         expect shown_now == shown and saved_now == if is_full { saved } else { shown }
@@ -290,7 +284,7 @@ test "whichever saves fail, each of two tabs keeps its work until she chooses be
       else => {
         is_agreed = given_up.has((turn, shelf, saved[other.grade]))
         expect is_agreed or saved_now[other.grade] == saved[other.grade]
-        expect is_agreed or grades_shown(other.tab)[other.grade] == theirs
+        expect is_agreed or grades(other.tab)[other.grade] == theirs
         if move == :rename {
           expect (if is_full { shown_now } else { saved_now })[grade] == "Grade {at}"
         }

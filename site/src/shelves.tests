@@ -1,8 +1,12 @@
 // The two saved trays in one tab: switching between them, and what she's told if storage fails.
+import json
 import random
 import test_tabs { css, open_tab }
 import ./desk { Shelf }
-import ./helpers { add_pieces, answer, open_empty, pick, prompt, saved_tray, store }
+import ./helpers {
+  add_pieces, answer, grades, open_empty, open_on, pick, prompt, rename_grade, saved_tray, store,
+}
+import ./rules/helpers as rules
 
 with test_tabs
 
@@ -42,6 +46,25 @@ test "she's still told after she has dismissed the notice, and is asked before s
   expect tab.browser_messages() == ["Leave site?"]
 }
 
+test "the alert stays after a switch of trays, and is about her own if both are unsaved" {
+  tray = rules.tray_with("1<2 2<3 3<4", size: 6)
+  tab = open_on(tray)
+  store(tab, :own, json.encode(tray))
+  tab.set_storage_full(true)
+  for (other_tray, alert) in [
+    ("My tray", "The latest changes to the practice tray couldn't be saved."),
+    (
+      "Practice tray",
+      "The latest changes to your own tray couldn't be saved. Download a backup before you leave.",
+    ),
+  ] {
+    answer(tab, "P5 is clearer")
+    expect tab.texts(css(".app > .alert")) == [alert]
+    tab.click(other_tray)
+    expect tab.texts(css(".app > .alert")) == [alert]
+  }
+}
+
 type Event = change | undo | switch_trays | fill_storage | free_storage | dismiss_notice
 
 // Each run takes a second or two, so there are a few seeds in place of generated inputs.
@@ -55,11 +78,7 @@ test "whenever either tray has work that a reload would lose, the page says so" 
   var has_been_full = false, is_warned = false
   for at, event in events {
     match event {
-      :change => {
-        tab.click(css("[data-grade='0'] h2 button"))
-        tab.type("Rename it", "Grade {at}")
-        tab.click("Rename")
-      }
+      :change => rename_grade(tab, 0, "Grade {at}")
       :undo => if tab.is_enabled("Undo") { tab.click("Undo") }
       :switch_trays => {
         shelf = if shelf == :own { :practice } else { :own }
@@ -69,7 +88,7 @@ test "whenever either tray has work that a reload would lose, the page says so" 
       :dismiss_notice => if tab.has_text(css("body"), "Dismiss") { tab.click("Dismiss") }
     }
 
-    first_grade[shelf] = tab.texts(css(".grade h2 button"))[0]
+    first_grade[shelf] = grades(tab)[0]
     has_been_full = has_been_full or event == :fill_storage
     is_at_risk = first_grade.any((held, name) => saved_tray(tab, held).grades[0] != name)
     is_warned = tab.has_text(css("body"), "couldn't be saved")

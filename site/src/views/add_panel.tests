@@ -1,5 +1,7 @@
 import test_tabs { BrowserTab, css, open_tab, role }
-import /site/src/helpers { add_pieces, answer, column, open_empty, pick, prompt, ungraded }
+import /site/src/helpers {
+  add_pieces, answer, column, open_empty, pick, prompt, saved_tray, ungraded,
+}
 
 with test_tabs
 
@@ -79,4 +81,23 @@ test "wherever a name is typed, one that would look just like another's is refus
   }
 
   expect tab.count(css("dialog [role=alert]")) == 1 and ungraded(tab) == ["MZ 101", "B"]
+}
+
+test "a list that has no label, or a note without one, is refused" {
+  tab = open_empty()
+  (list, problem) =
+    each((" ", "Write at least one label."), ("A\n\n, Bead", "Line 3 has a note but no label."))
+  add_pieces(tab, list)
+  expect tab.texts(css("dialog [role=alert]")) == [problem] and ungraded(tab).is_empty()
+}
+
+test "the pieces of a list are counted, and all have the color that she chose" {
+  tab = open_empty()
+  tab.click("Add pieces")
+  tab.type("Labels", "A\nB")
+  tab.type(css("dialog select"), "cherry")
+  tab.click("Add to the tray")
+  expect tab.is_visible("Added 2 pieces.")
+  expect saved_tray(tab, :own).pieces.values().map(piece => (piece.label, piece.tint))
+    == [("A", :cherry), ("B", :cherry)]
 }

@@ -1,5 +1,6 @@
 import test_tabs { BrowserTab, css }
-import /site/src/helpers { answer, column, evidence_in, news, open_with, prompt, ungraded }
+import /site/src/helpers { answer, column, evidence_in, news, open_on, open_with, prompt, ungraded }
+import /site/src/rules/helpers as rules
 
 with test_tabs
 
@@ -83,4 +84,11 @@ test "undoing a second look puts its pair back on the bench" {
   expect prompt(tab) == "Hold P5 beside P1"
   tab.click("Never mind")
   expect prompt(tab) != "Hold P5 beside P1"
+}
+
+test "two references that are in a conflict are still references" {
+  tab = open_on(rules.tray_with("1<2 2<3 3<4 2<1", size: 5))
+  expect tab.texts(css(".conflict > p"))
+    == ["They can't both be right. No grade will rest on them until this is settled."]
+  expect tab.texts(css(".reference .label")) == ["P1", "P2", "P3", "P4"]
 }

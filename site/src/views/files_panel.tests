@@ -200,3 +200,9 @@ test "whatever replaces a tray, the question names each tray beside its own coun
     expect tab.is_visible("This tray has {held}. The backup has {brought}.{ending}")
   }
 }
+
+test "each download is named for what it holds" {
+  tab = open_own_files()
+  for target in ["Download the grades", "Download a backup"] { tab.click(target) }
+  expect tab.downloads().map(file => file.name) == ["amber-grades.csv", "amber-tray.json"]
+}

@@ -1,5 +1,9 @@
 import test_tabs { BrowserTab, css, wait }
-import /site/src/helpers { answer, column, evidence_in, marked, open_with, prompt, ungraded }
+import /site/src/helpers {
+  answer, column, evidence_in, marked, open_on, open_with, prompt, spreadsheet, ungraded,
+}
+import /site/src/rules/helpers as rules
+import /site/src/rules/piece { Piece }
 
 with test_tabs
 
@@ -131,4 +135,24 @@ test "no grip overlaps a stone, a label or a mark, on a desk or a phone" {
     expect grips.size == 5 and drawn.size > 15
     expect grips.all(grip => not drawn.any(box => box.overlaps(grip)))
   }
+}
+
+test "dragging a piece that's away says why it can't be tested, and changes nothing" {
+  var tray = rules.tray_with("1<2 2<3 3<4", size: 6)
+  tray.describe_piece(5, Piece { label: "P5", is_away: true })
+  tab = open_on(tray)
+  drag(tab, "P5", lane(1))
+  expect tab.is_visible("P5 is away, or needs a reference that's away or not yet chosen.")
+  expect tab.is_visible("P5, Not placed") and prompt(tab) == "Hold P6 beside P3"
+  expect tab.is_disabled("Undo")
+}
+
+test "a piece that no grade fits gets one when the answer against its drop is withdrawn" {
+  tab = open_on(rules.tray_with("5<1 5>2", size: 5))
+  expect tab.texts(css(".tile small")) == ["No grade fits"]
+  expect spreadsheet(tab)[5] == "P5,,,No grade fits,,,"
+  drag(tab, "P5", lane(0))
+  expect tab.is_visible("Is P5 Clear?") and evidence_in(tab, "dialog") == ["P2 is clearer than P5"]
+  tab.click("Withdraw #2")
+  expect tab.is_visible("Yes. Your comparisons place it there.") and column(tab, 0) == ["P5"]
 }

@@ -106,3 +106,16 @@ test "a forecast goes when another tab makes its piece a reference" {
   wait(1s)
   expect tab.count(css(".forecast")) == 0
 }
+
+test "the pieces of the two grades beside a reference are offered first" {
+  tab = open_on(rules.tray_with("1<2 2<3 3<4 5>4 6<1 7>2 7<3 8>1 8<2", size: 8))
+  tab.click("P2, the reference between Hazy and Cloudy")
+  tab.type("Replace it with", "P")
+  expect tab.texts(css(".choice b")) == ["P7", "P8", "P5", "P6"]
+}
+
+test "when every piece is a reference, the dialog says that there's no other to choose" {
+  tab = open_on(rules.tray_with("1<2 2<3 3<4", size: 4))
+  tab.click("P2, the reference between Hazy and Cloudy")
+  expect tab.is_visible("There's no other piece to choose. Add some to the tray first.")
+}
