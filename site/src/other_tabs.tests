@@ -169,6 +169,14 @@ test "Undo can't erase the other tab's answer once she has kept it, even if it's
   expect tab.is_disabled("Undo")
 }
 
+test "keeping this tab's tray keeps its Undo, unless the other tab's work is the same" {
+  tab = after_a_failed_save()
+  (their_answer, can_undo) = each(("P3 is clearer", true), ("P5 is clearer", false))
+  answer(open_tab("/"), their_answer)
+  keep(tab, "this")
+  expect tab.is_enabled("Undo") == can_undo
+}
+
 test "a choice doesn't erase what the other tab saved after she was asked" {
   tab = after_a_failed_save()
   other = work_in_another_tab()

@@ -3,7 +3,7 @@ import json
 import test_tabs { BrowserTab, css, open_tab, wait }
 import ./helpers {
   answer, column, marked, news, open_empty, open_on, open_own, pick, prompt, restore_backup,
-  spreadsheet,
+  spreadsheet, store,
 }
 import ./rules/helpers as rules
 import ./rules/piece { Piece }
@@ -152,6 +152,24 @@ test "a pair that's put off comes last, after those that were put off before it"
   check(tab, "5>2")
   expect tab.is_disabled("Ask me later")
   check(tab, "6<1")
+}
+
+test "a check that's put off stays last, even if another tab corrects one of its labels" {
+  tab = open_on(tray_of(tray_a))
+  begin(tab)
+  tab.click("Ask me later")
+  store(tab, :practice, json.encode(tray_of(tray_a)).replace("P6", "Q6"))
+  check(tab, "7>1 5>2 7<2 5<3")
+  expect prompt(tab) == "Hold Q6 beside P1"
+}
+
+test "a question that was put off before a round is still put off after it" {
+  tab = open_on(tray_of("5<1"))
+  tab.click("Ask me later")
+  expect prompt(tab) == "Hold P7 beside P3"
+  begin(tab)
+  tab.click("Stop checking")
+  expect prompt(tab) == "Hold P7 beside P3"
 }
 
 type Ending = stop | reload | switch_trays

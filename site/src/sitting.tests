@@ -54,6 +54,17 @@ test "a pair that she asked for stays when a piece is away, and goes when its la
   expect bench(tab)[0] == "Hold P5 beside P3"
 }
 
+test "a question that's put off gets its turn back when one of its labels is corrected" {
+  tab = open_with("1<2 2<3 3<4")
+  make_wish(tab, :put_off)
+  for target in ["P5, Not placed", "Edit"] { tab.click(target) }
+  tab.type("Label", "Q5")
+  for target in ["Save", "Close"] { tab.click(target) }
+  expect bench(tab)[0] == "Hold Q5 beside P3"
+  tab.click("Undo")
+  expect bench(tab)[0] == "Hold P6 beside P3"
+}
+
 fn drag_to_opaque(tab: BrowserTab) {
   tab.press_in("Move P8", "space")
   tab.press("up")

@@ -115,3 +115,8 @@ test "a quote inside a note isn't taken for the start of a label" {
 test "a quote that opens a label is closed by the next lone one, even in a later row" {
   expect read("{each("", " ")}\"A\n\",B\"") == [("A", `B"`)]
 }
+
+test "a joiner after a label's closing quote is added with the label, but a search drops it" {
+  expect read("\"A\"\u{200d},x") == [("A\u{200d}", "x")]
+  expect unquoted("\"A\"\u{200d}") == "A"
+}
