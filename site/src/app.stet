@@ -8,6 +8,7 @@ import ./desk
 import ./dialogs
 import ./round
 import ./rules/tray { keeps_answers }
+import ./shelves
 import ./views/add_panel { AddPanel }
 import ./views/another_look { AnotherLook }
 import ./views/bench { Bench }
@@ -28,7 +29,7 @@ import ./withdrawing
 
 // A tray is saved in just five ways, and `desk.change` keeps every comparison. So one is lost only
 // by Undo or Redo, or if she agrees to start over, to restore a backup or to drop one tab's tray.
-claim never uses desk.save except [
+claim never uses shelves.save except [
   desk.save_change,
   desk.undo,
   desk.redo,
@@ -37,10 +38,10 @@ claim never uses desk.save except [
 ]
 
 claim before desk.save_change(next) {
-  any desk.newest_tray() returned was { keeps_answers(was.comparisons, next.comparisons) }
+  any shelves.catch_up() returned was { keeps_answers(was.comparisons, next.comparisons) }
 }
 
-claim never uses Storage.set except [desk.save, desk.take_down]
+claim never uses Storage.set except [shelves.save, shelves.switch_to]
 claim never uses desk.undo except [commands.press, Masthead]
 claim never uses desk.redo except [commands.press, Masthead]
 claim never uses desk.replace_tray except [files_panel.start_over, files_panel.restore]
@@ -48,7 +49,7 @@ claim before desk.replace_tray(_, _) { dialog.confirm returned true }
 claim before desk.choose(_, _) { dialog.confirm returned true }
 
 // Short of that choice, nothing is saved without first looking for another tab's work.
-claim before desk.save(_) {
+claim before shelves.save(_) {
   desk.may_save() returned true or desk.is_still_rival(_) returned true
 }
 
@@ -61,12 +62,12 @@ view Page() {
   <div class="app" on.keydown={commands.press(event)}>
     <StonePaints/>
     <Masthead/>
-    if desk.is_unreadable {
+    if shelves.is_unreadable {
       <p class="alert danger" role="alert">
         "The tray that this browser saved can't be read, so you're looking at an empty one."
       </p>
     }
-    if desk.unsaved is some(shelf) {
+    if shelves.unsaved is some(shelf) {
       <p class="alert danger" role="alert">
         if shelf == :own {
           "The latest changes to your own tray couldn't be saved. "
@@ -83,7 +84,7 @@ view Page() {
         <Bench/>
         if not round.is_on {
           <AnotherLook/>
-          if desk.shelf == :practice { <Tips/> }
+          if shelves.showing == :practice { <Tips/> }
         }
       </div>
       if round.is_on { <Blind/> } else { <Workspace/> }

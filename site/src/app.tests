@@ -1,12 +1,12 @@
 // The page as a whole: its first screen, its keys, its largest tray, and random clicks.
 import test_tabs { BrowserTab, css, open_tab, role, wait }
-import ./desk { Shelf }
 import ./helpers { answer, card, column, news, open_on, prompt, saved_tray }
 import ./rules/comparison { Verdict }
 import ./rules/grading { standing_of }
 import ./rules/helpers as rules
 import ./rules/survey { Survey }
 import ./rules/tray { Tray }
+import ./shelves { Shelf }
 import ./wording
 
 with test_tabs

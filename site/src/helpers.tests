@@ -1,9 +1,9 @@
 import json
 import test_tabs { BrowserTab, TabStorageArea, css, open_tab, wait }
-import ./desk { Shelf }
 import ./rules/helpers { tray_with }
 import ./rules/practice { practice_tray }
 import ./rules/tray { Tray }
+import ./shelves { Shelf }
 
 // These aren't taken from the page's code, so that a change which would lose saved trays is
 // noticed.

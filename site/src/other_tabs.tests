@@ -3,12 +3,12 @@
 import json
 import random
 import test_tabs { BrowserTab, css, open_tab, wait }
-import ./desk { Shelf }
 import ./helpers {
   add_pieces, answer, backup_from, column, grades, news, open_empty, open_own, open_with, prompt,
   rename_grade, restore_backup, save_unheard, saved_tray, store, stored, ungraded,
 }
 import ./rules/helpers as rules
+import ./shelves { Shelf }
 
 with test_tabs
 

@@ -2,7 +2,6 @@
 import json
 import random
 import test_tabs { css, open_tab }
-import ./desk { Shelf }
 import ./helpers {
   add_pieces, answer, grades, open_empty, open_on, pick, prompt, rename_grade, saved_tray, store,
 }
@@ -47,9 +46,9 @@ test "she's still told after she has dismissed the notice, and is asked before s
 }
 
 test "the alert stays after a switch of trays, and is about her own if both are unsaved" {
-  tray = rules.tray_with("1<2 2<3 3<4", size: 6)
-  tab = open_on(tray)
-  store(tab, :own, json.encode(tray))
+  six_pieces = rules.tray_with("1<2 2<3 3<4", size: 6)
+  tab = open_on(six_pieces)
+  store(tab, :own, json.encode(six_pieces))
   tab.set_storage_full(true)
   for (other_tray, alert) in [
     ("My tray", "The latest changes to the practice tray couldn't be saved."),

@@ -9,6 +9,7 @@ import /site/src/dialogs
 import /site/src/report
 import /site/src/rules/survey { Survey }
 import /site/src/rules/tray { Tray }
+import /site/src/shelves
 import /site/src/sitting
 import /site/src/wording
 import ./panel { Panel }
@@ -20,7 +21,7 @@ pub view FilesPanel() {
       <p>"Each piece with its grade, and the comparisons that it rests on."</p>
       <button on.click={download_grades()}>"Download the grades"</button>
     </div>
-    if desk.shelf == :own {
+    if shelves.showing == :own {
       <div class="choice">
         <p>"The whole tray, to keep safe or to move to another computer."</p>
         <button on.click={download_backup()}>"Download a backup"</button>
@@ -38,7 +39,7 @@ pub view FilesPanel() {
     }
     <div class="choice">
       <p>
-        if desk.shelf == :own {
+        if shelves.showing == :own {
           "Begin again with an empty tray."
         } else {
           "Put the practice tray back as it was."
@@ -50,11 +51,11 @@ pub view FilesPanel() {
 }
 
 fn download_grades() {
-  Files.download(File([report.grades_csv(Survey(desk.newest_tray()))], "amber-grades.csv"))
+  Files.download(File([report.grades_csv(Survey(shelves.catch_up()))], "amber-grades.csv"))
 }
 
 fn download_backup() {
-  Files.download(File([json.encode(desk.newest_tray())], "amber-tray.json"))
+  Files.download(File([json.encode(shelves.catch_up())], "amber-tray.json"))
 }
 
 action restore(file: File) {
@@ -71,14 +72,14 @@ action restore(file: File) {
 action start_over() {
   skip if running
 
-  await offer_to_replace(desk.fresh_tray(), "Start this tray over?")
+  await offer_to_replace(shelves.fresh_tray(shelves.showing), "Start this tray over?")
 }
 
 fn offer_to_replace(next: Tray, question: Str, is_backup: Bool = false) {
-  doomed = desk.newest_tray()
+  doomed = shelves.catch_up()
   var detail = "This tray has {wording.contents(doomed)}."
   if is_backup { detail.add(" The backup has {wording.contents(next)}.") }
-  if desk.shelf == :own and not doomed.pieces.is_empty() {
+  if shelves.showing == :own and not doomed.pieces.is_empty() {
     detail.add(" Download a backup first if you may want this tray again.")
   }
 

@@ -8,6 +8,7 @@ import /site/src/rules/board { Card }
 import /site/src/rules/comparison { PieceId }
 import /site/src/rules/dropping { judge_drop }
 import /site/src/rules/questions { Focus }
+import /site/src/shelves
 import /site/src/sitting
 import /site/src/wording
 import ./stone { Stone, cloudiness_on_board }
@@ -34,7 +35,7 @@ pub view GradingBoard() {
     <header>
       <h2>"To grade " <span class="count">{desk.board.ungraded.size}</span></h2>
       <p>{hint()}</p>
-      if desk.shelf == :own {
+      if shelves.showing == :own {
         <button class="small" on.click={dialogs.open(:add_pieces)}>
           <Icon name={icons.plus}/>"Add pieces"
         </button>

@@ -1,7 +1,9 @@
 import icons { Icon }
-import /site/src/desk { Shelf }
+import /site/src/desk
 import /site/src/dialogs
+import /site/src/history
 import /site/src/round
+import /site/src/shelves { Shelf }
 import /site/src/sitting
 import ./piece_finder { PieceFinder }
 
@@ -16,11 +18,11 @@ pub view Masthead() {
       <ShelfButton shelf={:own} label="My tray"/>
     </div>
     <div class="tools">
-      <PieceFinder key={desk.shelf}/>
-      <Tool label="Undo" disabled={not desk.can_undo} on.click={round.undo()}>
+      <PieceFinder key={shelves.showing}/>
+      <Tool label="Undo" disabled={not history.can_undo} on.click={round.undo()}>
         <Icon name={icons.undo_2}/>
       </Tool>
-      <Tool label="Redo" disabled={not desk.can_redo} on.click={round.redo()}>
+      <Tool label="Redo" disabled={not history.can_redo} on.click={round.redo()}>
         <Icon name={icons.redo_2}/>
       </Tool>
       <Tool label="Download or start over" disabled={round.is_on} on.click={dialogs.open(:files)}>
@@ -39,10 +41,10 @@ view Tool(label: Str, children: view(), ...button) {
 
 view ShelfButton(shelf: Shelf, label: Str) {
   fn choose() {
-    if desk.shelf == shelf { return }
-    desk.take_down(shelf)
+    if shelves.showing == shelf { return }
+    desk.switch_trays(shelf)
     sitting.start_afresh()
   }
 
-  <button aria-pressed={desk.shelf == shelf} on.click={choose()}>{label}</button>
+  <button aria-pressed={shelves.showing == shelf} on.click={choose()}>{label}</button>
 }
