@@ -6,8 +6,10 @@ import widgets/tooltips
 import ./commands
 import ./desk
 import ./dialogs
+import ./other_tabs
 import ./round
 import ./rules/tray { keeps_answers }
+import ./saving
 import ./shelves
 import ./views/add_panel { AddPanel }
 import ./views/another_look { AnotherLook }
@@ -27,36 +29,38 @@ import ./views/round_parts { Blind, CheckButton }
 import ./views/stone { StonePaints }
 import ./withdrawing
 
-// A tray is saved in just five ways, and `desk.change` keeps every comparison. So one is lost only
-// by Undo or Redo, or if she agrees to start over, to restore a backup or to drop one tab's tray.
+// A tray is saved in just five ways, and `saving.change` keeps every comparison. So one is lost
+// only by Undo or Redo, or if she agrees to start over, to restore a backup or to drop one tab's
+// tray.
 claim never uses shelves.save except [
-  desk.save_change,
-  desk.undo,
-  desk.redo,
-  desk.replace_tray,
-  desk.choose,
+  saving.save_change,
+  saving.undo,
+  saving.redo,
+  saving.replace_tray,
+  saving.choose,
 ]
 
-claim before desk.save_change(next) {
+claim before saving.save_change(next) {
   any shelves.catch_up() returned was { keeps_answers(was.comparisons, next.comparisons) }
 }
 
 claim never uses Storage.set except [shelves.save, shelves.switch_to]
-claim never uses desk.undo except [commands.press, Masthead]
-claim never uses desk.redo except [commands.press, Masthead]
-claim never uses desk.replace_tray except [files_panel.start_over, files_panel.restore]
-claim before desk.replace_tray(_, _) { dialog.confirm returned true }
-claim before desk.choose(_, _) { dialog.confirm returned true }
+claim never uses saving.undo except [commands.press, Masthead]
+claim never uses saving.redo except [commands.press, Masthead]
+claim never uses saving.replace_tray except [files_panel.start_over, files_panel.restore]
+claim before saving.replace_tray(_, _) { dialog.confirm returned true }
+claim before saving.choose(_, _) { dialog.confirm returned true }
 
 // Short of that choice, nothing is saved without first looking for another tab's work.
 claim before shelves.save(_) {
-  desk.may_save() returned true or desk.is_still_rival(_) returned true
+  other_tabs.catch_up_or_warn(_) returned some(_)
+    or other_tabs.dismiss_rival_or_warn(_) returned true
 }
 
-claim never uses desk.is_still_rival except [desk.choose]
+claim never uses other_tabs.dismiss_rival_or_warn except [saving.choose]
 
 // Every Withdraw and Restore has to get past the test for a double click.
-claim never uses desk.set_withdrawn except [withdrawing.click]
+claim never uses saving.set_withdrawn except [withdrawing.click]
 
 view Page() {
   <div class="app" on.keydown={commands.press(event)}>

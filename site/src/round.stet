@@ -3,6 +3,7 @@
 import ./desk
 import ./dialogs
 import ./rules/questions { Question }
+import ./saving
 
 var is_open = false
 var postponed = List<Question>()
@@ -51,7 +52,7 @@ pub fn forget(asked: Question) {
 
 // Any change but a check ends the round, since she couldn't see what it did.
 pub fn undo() {
-  match desk.undo() {
+  match saving.undo() {
     :nothing => {}
     :check(made) => {
       @asked_again = Question { left: made.left, right: made.right, purpose: :check_grade }
@@ -62,7 +63,7 @@ pub fn undo() {
 }
 
 pub fn redo() {
-  match desk.redo() {
+  match saving.redo() {
     :nothing => {}
     :check(_) => @asked_again = none
     :other_change => stop()

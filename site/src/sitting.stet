@@ -5,6 +5,7 @@ import ./round
 import ./rules/comparison { Comparison, PieceId, Verdict }
 import ./rules/grading { standing_of }
 import ./rules/questions { Focus, Question }
+import ./saving
 
 // The next pair appears under the same buttons, so a double click mustn't answer that too.
 const pause_after_answer = 350ms
@@ -84,7 +85,7 @@ pub action answer(verdict: Verdict) {
   if start_round.running { return }
   asked = copy @question else return
   was_requested = @is_requested
-  if not desk.change(:record(asked.left, asked.right, verdict, asked.occasion())) { return }
+  if not saving.change(:record(asked.left, asked.right, verdict, asked.occasion())) { return }
   if asked.purpose == :check_grade { round.forget(asked) } else { @requested = none }
   @answered_number = desk.tray.comparisons.size
   @past_requests.retain((number, _) => number < @answered_number)

@@ -2,6 +2,7 @@
 // pointer is often another answer's, or its own opposite, so the rest of a double click mustn't
 // count.
 import ./desk
+import ./saving
 
 const double_click_ms = 500.0
 const double_click_pixels = 16.0
@@ -15,7 +16,7 @@ var latest: Click? = none
 pub fn click(event: PointerEvent, number: Int, is_withdrawn: Bool) -> ignorable Bool {
   if is_second_half(event) { return false }
   @latest = Click { time_stamp: event.time_stamp, x: event.client_x, y: event.client_y }
-  desk.set_withdrawn(number, is_withdrawn)
+  saving.set_withdrawn(number, is_withdrawn)
 }
 
 // A browser counts a mouse's clicks by her own settings, but may count each of two taps as a first.

@@ -5,6 +5,7 @@ import /site/src/desk
 import /site/src/dialogs
 import /site/src/rules/intake { Problem }
 import /site/src/rules/piece { Tint }
+import /site/src/saving
 import ./panel { Panel }
 
 // These outlast the dialog, so that a stray click outside it doesn't lose a long list.
@@ -26,7 +27,7 @@ pub view AddPanel() {
       return
     }
 
-    if not desk.change(:add_pieces(pieces)) { return }
+    if not saving.change(:add_pieces(pieces)) { return }
     @draft = ""
     dialogs.close()
     toasts.show("Added {pieces.size.with_noun("piece", "pieces")}.", kind: :success)

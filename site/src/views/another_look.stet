@@ -4,6 +4,7 @@ import /site/src/desk
 import /site/src/dialogs
 import /site/src/rules/chains { Chain, is_strict }
 import /site/src/rules/ladder { Gap }
+import /site/src/saving
 import /site/src/wording
 import ./evidence { Evidence }
 
@@ -34,7 +35,7 @@ view WrongOrder(gap: Gap) {
       if is_strict(chain) {
         <button
           class="small"
-          on.click={desk.change_ladder(:swap_references(gap.lower.slot, gap.upper.slot))}
+          on.click={saving.change_ladder(:swap_references(gap.lower.slot, gap.upper.slot))}
         >
           "Swap {lower} and {upper}"
         </button>

@@ -4,6 +4,7 @@ import /site/src/desk
 import /site/src/dialogs
 import /site/src/rules/comparison { PieceId }
 import /site/src/rules/piece { Piece, Tint, read_name }
+import /site/src/saving
 import ./add_panel { TintField }
 import ./panel { Panel }
 
@@ -29,7 +30,7 @@ pub view EditPanel(id: PieceId, saved: Piece) {
       is_away: @edits.is_away else saved.is_away,
     }
 
-    is_saved = desk.change(:describe_piece(id, edited)) catch :label_taken {
+    is_saved = saving.change(:describe_piece(id, edited)) catch :label_taken {
       @problem = "Another piece is labeled {name}."
       return
     }
@@ -39,7 +40,7 @@ pub view EditPanel(id: PieceId, saved: Piece) {
 
   fn delete() {
     dialogs.close()
-    desk.change(:delete_piece(id))
+    saving.change(:delete_piece(id))
   }
 
   <Panel title="Edit {saved.label}" has_edits={@edits != Edits {}}>

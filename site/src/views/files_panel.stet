@@ -9,6 +9,7 @@ import /site/src/dialogs
 import /site/src/report
 import /site/src/rules/survey { Survey }
 import /site/src/rules/tray { Tray }
+import /site/src/saving
 import /site/src/shelves
 import /site/src/sitting
 import /site/src/wording
@@ -92,7 +93,7 @@ fn offer_to_replace(next: Tray, question: Str, is_backup: Bool = false) {
     return
   }
 
-  if not desk.replace_tray(doomed, next) { return }
+  if not saving.replace_tray(doomed, next) { return }
   sitting.start_afresh()
   dialogs.close()
 }

@@ -3,11 +3,12 @@ import /site/src/desk
 import /site/src/dialogs
 import /site/src/rules/piece { Name, read_name }
 import /site/src/rules/tray { LadderChange, max_grades }
+import /site/src/saving
 import ./panel { Panel }
 
 pub view GradePanel(grade: Int) {
   fn apply(change: LadderChange) {
-    desk.change_ladder(change)
+    saving.change_ladder(change)
     dialogs.close()
   }
 

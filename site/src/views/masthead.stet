@@ -42,7 +42,7 @@ view Tool(label: Str, children: view(), ...button) {
 view ShelfButton(shelf: Shelf, label: Str) {
   fn choose() {
     if shelves.showing == shelf { return }
-    desk.switch_trays(shelf)
+    shelves.switch_to(shelf)
     sitting.start_afresh()
   }
 

@@ -4,6 +4,7 @@ import /site/src/dialogs
 import /site/src/rules/comparison { PieceId }
 import /site/src/rules/grading { standing_of }
 import /site/src/rules/ladder
+import /site/src/saving
 import /site/src/wording
 import ./panel { Panel }
 import ./piece_picker { PiecePicker }
@@ -13,7 +14,7 @@ pub view ReferencePanel(slot: Int) {
   live choices = candidates(slot)
 
   fn set_reference(id: PieceId?) {
-    desk.change_ladder(:set_reference(slot, id))
+    saving.change_ladder(:set_reference(slot, id))
     dialogs.close()
   }
 
