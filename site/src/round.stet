@@ -1,27 +1,18 @@
-// A round of blind checks. Its pairs follow from the tray, so it only remembers that it's open, and
-// which are out of turn. Nothing here is saved, and so a reload ends it.
+// A round of blind checks. Its pairs follow from the tray, so it only remembers that it's open.
+// That isn't saved, and so a reload ends it.
 import ./desk
 import ./dialogs
+import ./line
 import ./rules/questions { Question }
 import ./saving
 
 var is_open = false
-var postponed = List<Question>()
 
-// The pair whose check she has just undone, which comes before the rest.
-var asked_again: Question? = none
-
-live due = questions.checks(desk.tray, desk.marks)
+pub live due = questions.checks(desk.tray, desk.marks)
 pub live pairs_left = @due.size
 
 // While this is true, nothing that's drawn may give away a grade or an earlier answer.
 pub live is_on = @is_open and @pairs_left > 0
-
-pub live question: Question? = if @is_on { @due.min_by(place_in_line) } else { none }
-
-fn place_in_line(waiting: Question) -> Int {
-  if waiting == @asked_again { -2 } else { @postponed.find(waiting) else -1 }
-}
 
 // Whether her answer or another tab's took the last pair, a later change mustn't reopen the round.
 task end_when_done {
@@ -36,18 +27,9 @@ pub fn start() {
   Window.focus("bench")
 }
 
-pub fn stop() { (@is_open, @postponed, @asked_again) = (false, [], none) }
-
-pub fn postpone() {
-  asked = copy @question else return
-  forget(asked)
-  @postponed.push(asked)
-}
-
-// A pair loses its special place in line once it has been dealt with.
-pub fn forget(asked: Question) {
-  @postponed.retain(other => other != asked)
-  if asked == @asked_again { @asked_again = none }
+pub fn stop() {
+  @is_open = false
+  line.forget(question => question.is_check())
 }
 
 // Any change but a check ends the round, since she couldn't see what it did.
@@ -55,7 +37,7 @@ pub fn undo() {
   match saving.undo() {
     :nothing => {}
     :check(made) => {
-      @asked_again = Question { left: made.left, right: made.right, purpose: :check_grade }
+      line.put_first(Question { left: made.left, right: made.right, purpose: :check_grade })
       if not @is_open { start() }
     }
     :other_change => stop()
@@ -65,7 +47,7 @@ pub fn undo() {
 pub fn redo() {
   match saving.redo() {
     :nothing => {}
-    :check(_) => @asked_again = none
+    :check(_) => line.put_first(none)
     :other_change => stop()
   }
 }

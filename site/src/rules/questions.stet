@@ -19,6 +19,8 @@ pub type Purpose = place | check_ladder | repeat | second_look | chosen | check_
 
 pub data Question { left: PieceId, right: PieceId, purpose: Purpose }
 
+pub fn Question.is_check(self) -> Bool { @purpose == :check_grade }
+
 pub fn Question.occasion(self) -> Occasion {
   match @purpose {
     :repeat => :repeat

@@ -2,6 +2,7 @@
 import icons { Icon }
 import /site/src/desk
 import /site/src/dialogs
+import /site/src/requests
 import /site/src/round
 import /site/src/rules/board { Card, card_of }
 import /site/src/rules/comparison { Comparison, Verdict }
@@ -42,7 +43,7 @@ view Asking(question: Question) {
     <Answer verdict={:right_clearer} label="{right.piece.label} is clearer" shortcut="3"/>
     <Answer verdict={:alike} label="They look the same" shortcut="2"/>
     if sitting.is_requested {
-      <button on.click={sitting.cancel_request()}>"Never mind"</button>
+      <button on.click={requests.cancel()}>"Never mind"</button>
     } else {
       <button disabled={not sitting.can_postpone} on.click={sitting.postpone()}>
         "Ask me later"
