@@ -1,8 +1,10 @@
-// The keyboard's shortcuts. With a stone in one hand, she can answer with the other.
+// The whole page's commands, and their keys. With a stone in one hand, she can answer with the
+// other.
 import widgets/shortcuts { Command }
 import ./dialogs
 import ./round
 import ./rules/comparison { Verdict }
+import ./saving
 import ./sitting
 
 pub type Order = answer(Verdict) | postpone | find | undo | redo | help
@@ -27,8 +29,11 @@ pub fn press(key: KeyEvent) {
     :answer(verdict) => if not key.repeat { sitting.answer(verdict) }
     :postpone => sitting.postpone()
     :find => Window.focus("find-piece")
-    :undo => round.undo()
-    :redo => round.redo()
+    :undo => undo()
+    :redo => redo()
     :help => dialogs.open(:help)
   }
 }
+
+pub fn undo() { round.follow_undo(saving.undo()) }
+pub fn redo() { round.follow_redo(saving.redo()) }

@@ -2,6 +2,7 @@
 // That isn't saved, and so a reload ends it.
 import ./desk
 import ./dialogs
+import ./history { Retraced }
 import ./line
 import ./rules/questions { Question }
 import ./saving
@@ -32,9 +33,9 @@ pub fn stop() {
   line.forget(question => question.is_check())
 }
 
-// Any change but a check ends the round, since she couldn't see what it did.
-pub fn undo() {
-  match saving.undo() {
+// Undoing or redoing any change but a check ends the round, since she couldn't see what it did.
+pub fn follow_undo(undone: Retraced) {
+  match undone {
     :nothing => {}
     :check(made) => {
       line.put_first(Question { left: made.left, right: made.right, purpose: :check_grade })
@@ -44,8 +45,8 @@ pub fn undo() {
   }
 }
 
-pub fn redo() {
-  match saving.redo() {
+pub fn follow_redo(redone: Retraced) {
+  match redone {
     :nothing => {}
     :check(_) => line.put_first(none)
     :other_change => stop()

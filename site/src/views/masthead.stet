@@ -1,4 +1,5 @@
 import icons { Icon }
+import /site/src/commands
 import /site/src/desk
 import /site/src/dialogs
 import /site/src/history
@@ -19,10 +20,10 @@ pub view Masthead() {
     </div>
     <div class="tools">
       <PieceFinder key={shelves.showing}/>
-      <Tool label="Undo" disabled={not history.can_undo} on.click={round.undo()}>
+      <Tool label="Undo" disabled={not history.can_undo} on.click={commands.undo()}>
         <Icon name={icons.undo_2}/>
       </Tool>
-      <Tool label="Redo" disabled={not history.can_redo} on.click={round.redo()}>
+      <Tool label="Redo" disabled={not history.can_redo} on.click={commands.redo()}>
         <Icon name={icons.redo_2}/>
       </Tool>
       <Tool label="Download or start over" disabled={round.is_on} on.click={dialogs.open(:files)}>
