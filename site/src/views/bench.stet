@@ -12,7 +12,7 @@ import /site/src/rules/questions { Question }
 import /site/src/sitting
 import /site/src/wording
 import ./round_parts { CheckButton }
-import ./stone { Stone, pictured_cloudiness }
+import ./stone { Stone }
 
 pub view Bench() {
   <section class="bench dark" id="bench" tabindex="-1" aria-label="Bench">
@@ -79,8 +79,7 @@ view UnfinishedSetup() {
   }
 }
 
-// A real piece is only sketched here, so that its present grade can't sway the answer. A round
-// leaves out its note too, since that may name a grade, and keeps its card shut.
+// A round leaves out the piece's note, since that may name a grade, and keeps its card shut.
 view Specimen(card: Card) {
   <figure>
     <button
@@ -89,7 +88,7 @@ view Specimen(card: Card) {
       disabled={round.is_on}
       on.click={dialogs.open(:piece(card.id))}
     >
-      <Stone card={card} cloudiness={pictured_cloudiness(card)} is_on_ruling/>
+      <Stone card={card} is_on_bench/>
       <b>{card.piece.label}</b>
     </button>
     <figcaption>

@@ -8,7 +8,7 @@ import /site/src/rules/comparison { PieceId }
 import /site/src/sitting
 import /site/src/withdrawing
 import /site/src/wording
-import ./stone { Stone, cloudiness_on_board }
+import ./stone { Stone }
 
 // `on.look_again` comes as a pair goes to the bench, so that a dialog can get out of the way.
 pub view Evidence(chain: [Link], on.look_again) {
@@ -59,5 +59,5 @@ fn withdraw(event: PointerEvent, number: Int) {
 view Chip(id: PieceId) {
   card = card_of(desk.survey, id) else return
 
-  <Stone card={card} cloudiness={cloudiness_on_board(card, desk.tray.grades.size)}/>
+  <Stone card={card}/>
 }

@@ -11,7 +11,7 @@ import /site/src/rules/questions { Focus }
 import /site/src/shelves
 import /site/src/sitting
 import /site/src/wording
-import ./stone { Stone, cloudiness_on_board }
+import ./stone { Stone }
 
 // A lane's index is its grade, and the ungraded pieces come last.
 live lanes = desk.board.columns + [desk.board.ungraded]
@@ -129,7 +129,7 @@ view Reference(slot: Int, card: Card?) {
         data-tip="{chosen.piece.label}, the reference between {boundary}"
         on.click={dialogs.open(:reference(slot))}
       >
-        <Stone card={chosen} cloudiness={cloudiness_on_board(chosen, desk.tray.grades.size)}/>
+        <Stone card={chosen}/>
         <span class="label">{chosen.piece.label}</span>
       </button>
     } else {
@@ -159,7 +159,7 @@ view Tile(card: Card) {
     aria-label={tile_name(card, @is_confirmed, @borderline)}
     on.click={dialogs.open(:piece(card.id))}
   >
-    <Stone card={card} cloudiness={cloudiness_on_board(card, desk.tray.grades.size)}/>
+    <Stone card={card}/>
     <span class="label">{card.piece.label}</span>
     if @is_confirmed { <small class="mark confirmed">"Confirmed"</small> }
     if not @borderline.is_empty() {

@@ -12,14 +12,14 @@ import ./another_look { Conflict }
 import ./evidence { Evidence }
 import ./panel { Panel }
 import ./piece_picker { PiecePicker }
-import ./stone { Stone, cloudiness_on_board }
+import ./stone { Stone }
 
 pub view PiecePanel(id: PieceId) {
   card = card_of(desk.survey, id) else return
 
   <Panel title={card.piece.label}>
     <div class="summary">
-      <Stone card={card} cloudiness={cloudiness_on_board(card, desk.tray.grades.size)}/>
+      <Stone card={card}/>
       <div>
         <p class="standing">{wording.standing(desk.tray, card.standing)}</p>
         <p class="muted">{card.piece.note}</p>

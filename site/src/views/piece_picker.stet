@@ -5,7 +5,7 @@ import /site/src/rules/board { card_of }
 import /site/src/rules/comparison { PieceId }
 import /site/src/rules/search { matching }
 import /site/src/wording
-import ./stone { Stone, cloudiness_on_board }
+import ./stone { Stone }
 
 pub view PiecePicker(label: Str, choices: [PieceId], on.pick: PieceId) {
   var search = ""
@@ -34,7 +34,7 @@ pub view Choice(id: PieceId) {
   card = card_of(desk.survey, id) else return
 
   <span class="choice">
-    <Stone card={card} cloudiness={cloudiness_on_board(card, desk.tray.grades.size)}/>
+    <Stone card={card}/>
     <b>{card.piece.label}</b>
     " "
     <small>{wording.standing(desk.tray, card.standing)}</small>

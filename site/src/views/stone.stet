@@ -1,8 +1,11 @@
 // Draws a piece of amber. What's in it or behind it fades as it clouds over.
 import random
+import /site/src/desk
 import /site/src/rules/board { Card }
 
 const corners = 7
+
+live grade_count = desk.tray.grades.size
 
 // The gradients that every stone uses. The page draws this once.
 pub view StonePaints() {
@@ -29,20 +32,22 @@ pub view StonePaints() {
   </svg>
 }
 
-// `cloudiness` runs from 0 to 1. Without it the stone is a flat sketch, which hints at no grade.
-pub view Stone(card: Card, cloudiness: F64?, is_on_ruling: Bool = false) {
+// On the bench, a real piece is a flat sketch, so that its present grade can't sway the answer, and
+// a practice piece stands on ruled lines. Anywhere else, a real piece is drawn to match its place.
+pub view Stone(card: Card, is_on_bench: Bool = false) {
+  live cloudiness = if is_on_bench { pictured_cloudiness(card) } else { cloudiness_on_board(card) }
   live shape = outline(card.id)
   live tint = card.piece.tint
 
   <svg class="stone" viewBox="0 0 100 84" aria-hidden="true">
-    if cloudiness is some(amount) {
-      if is_on_ruling {
+    if @cloudiness is some(amount) {
+      if is_on_bench {
         <rect width="100" height="84" fill="url(#ruling)" opacity="0.75"/>
       }
       <path d={@shape} fill={@tint.clear_color}/>
       <path d={@shape} fill="url(#glow)"/>
       <Spangles seed={card.id}/>
-      if is_on_ruling { <path d={@shape} fill="url(#ruling)" opacity="0.85"/> }
+      if is_on_bench { <path d={@shape} fill="url(#ruling)" opacity="0.85"/> }
       <g opacity={amount}>
         <path d={@shape} fill={@tint.opaque_color}/>
         <path d={@shape} fill="url(#milk)"/>
@@ -56,7 +61,7 @@ pub view Stone(card: Card, cloudiness: F64?, is_on_ruling: Bool = false) {
       stroke={@tint.rim_color}
       stroke-opacity="0.7"
       stroke-width="1.2"
-      stroke-dasharray={if cloudiness is none { "3 2.5" } else { "none" }}
+      stroke-dasharray={if @cloudiness is none { "3 2.5" } else { "none" }}
     />
     <ellipse cx="39" cy="27" rx="14" ry="6" transform="rotate(-24 39 27)" fill="url(#shine)"/>
   </svg>
@@ -80,15 +85,15 @@ view Spangles(seed: Int) {
   }
 }
 
-// A practice piece is drawn as it is.
-pub fn pictured_cloudiness(card: Card) -> F64? { F64(try card.piece.pictured_cloudiness) / 100.0 }
+// A cloudiness runs from 0 to 1. A practice piece is drawn as it is.
+fn pictured_cloudiness(card: Card) -> F64? { F64(try card.piece.pictured_cloudiness) / 100.0 }
 
-// On the board, a real piece is drawn to match its place on the ladder.
-pub fn cloudiness_on_board(card: Card, grade_count: Size) -> F64? {
+// It's none for a real piece that has no place on the ladder.
+fn cloudiness_on_board(card: Card) -> F64? {
   if pictured_cloudiness(card) is some(amount) { return amount }
   match card.standing {
-    :graded(grade) => F64(grade) / F64(grade_count - 1)
-    :reference(slot) => (F64(slot) + 0.5) / F64(grade_count - 1)
+    :graded(grade) => F64(grade) / F64(@grade_count - 1)
+    :reference(slot) => (F64(slot) + 0.5) / F64(@grade_count - 1)
     else => none
   }
 }
