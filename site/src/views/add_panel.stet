@@ -7,6 +7,7 @@ import /site/src/rules/intake { Problem }
 import /site/src/rules/piece { Tint }
 import /site/src/saving
 import ./panel { Panel }
+import ./tint_field { TintField }
 
 // These outlast the dialog, so that a stray click outside it doesn't lose a long list.
 var draft = ""
@@ -54,15 +55,6 @@ pub view AddPanel() {
       <footer><button class="primary">"Add to the tray"</button></footer>
     </form>
   </Panel>
-}
-
-pub view TintField(tint: Tint, on.pick: Tint) {
-  <label>
-    "Color of the sketch"
-    <select value={tint} on.change={on.pick(value)}>
-      for choice in Tint.all { <option value={choice.name}>{choice.label}</option> }
-    </select>
-  </label>
 }
 
 fn explain(problem: Problem) -> Text {

@@ -1,11 +1,13 @@
 // The list of what needs another look.
-import icons { Icon }
+import icons
 import /site/src/desk
 import /site/src/dialogs
-import /site/src/rules/chains { Chain, is_strict }
+import /site/src/rules/chains { is_strict }
 import /site/src/rules/ladder { Gap }
 import /site/src/saving
 import /site/src/wording
+import ./concern { Concern }
+import ./conflict { Conflict }
 import ./evidence { Evidence }
 
 pub view AnotherLook() {
@@ -27,9 +29,12 @@ view WrongOrder(gap: Gap) {
   :wrong(chain) = gap.order else return
   (lower, upper) = (desk.label(gap.lower.id), desk.label(gap.upper.id))
 
-  <article class="conflict">
-    <h3><Icon name={icons.arrow_left_right}/>"Two references are out of order"</h3>
-    <p>"{lower} stands before {upper} on the ladder, so it should be the clearer."</p>
+  <Concern
+    icon={icons.arrow_left_right}
+    title="Two references are out of order"
+    detail="{lower} stands before {upper} on the ladder, so it should be the clearer."
+    is_conflict
+  >
     <Evidence chain={chain} on.look_again={}/>
     <div class="row remedies">
       if is_strict(chain) {
@@ -44,13 +49,15 @@ view WrongOrder(gap: Gap) {
         "Replace {upper}"
       </button>
     </div>
-  </article>
+  </Concern>
 }
 
 view Unsettled() {
-  <article>
-    <h3><Icon name={icons.history}/>"Since the ladder changed"</h3>
-    <p>"Their comparisons are kept, but no longer place them."</p>
+  <Concern
+    icon={icons.history}
+    title="Since the ladder changed"
+    detail="Their comparisons are kept, but no longer place them."
+  >
     <ul class="unsettled">
       for id, place in desk.tray.unsettled key id {
         <li>
@@ -62,29 +69,5 @@ view Unsettled() {
         </li>
       }
     </ul>
-  </article>
-}
-
-pub view Conflict(circle: Chain, on.look_again) {
-  <article class="conflict">
-    <h3>
-      <Icon name={icons.triangle_alert}/>
-      if circle.size == 2 {
-        "One pair, two answers"
-      } else {
-        "These {circle.size} go round in a circle"
-      }
-    </h3>
-    <p>
-      "They can't {if circle.size == 2 { "both" } else { "all" }} be right. {held_back(circle)}"
-    </p>
-    <Evidence chain={circle} on.look_again={on.look_again()}/>
-  </article>
-}
-
-fn held_back(circle: Chain) -> Text {
-  held = circle.map(link => link.from).filter(id => not desk.tray.is_reference(id))
-  if held.is_empty() { return "No grade will rest on them until this is settled." }
-  labels = wording.labels(desk.tray, held)
-  "{labels} {if held.size == 1 { "has" } else { "have" }} no grade until this is settled."
+  </Concern>
 }

@@ -5,8 +5,8 @@ import /site/src/dialogs
 import /site/src/rules/comparison { PieceId }
 import /site/src/rules/piece { Piece, Tint, read_name }
 import /site/src/saving
-import ./add_panel { TintField }
 import ./panel { Panel }
+import ./tint_field { TintField }
 
 // A field that she hasn't touched is none, and follows what's saved, which another tab may change.
 data Edits { label: Text? = none, note: Text? = none, tint: Tint? = none, is_away: Bool? = none }

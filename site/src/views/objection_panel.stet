@@ -2,8 +2,10 @@
 import /site/src/desk
 import /site/src/rules/comparison { PieceId }
 import /site/src/rules/dropping { judge_drop }
+import ./conflict { ConflictsOf }
+import ./findings { Findings }
+import ./grade_now { GradeNow }
 import ./panel { Panel }
-import ./piece_panel { ConflictsOf, Findings, GradeNow }
 
 pub view ObjectionPanel(id: PieceId, grade: Int) {
   name = desk.tray.grades.get(grade) else return

@@ -4,7 +4,7 @@ import /site/src/desk
 import /site/src/dialogs
 import /site/src/round
 import /site/src/rules/search { matching }
-import ./piece_picker { Choice }
+import ./choice { Choice }
 
 // A match shows its grade, so a round has none. The field isn't disabled then, or the digits of a
 // label that she typed after "/" would answer the bench.

@@ -6,5 +6,3 @@
 .marks { display: grid; gap: 0.35rem; margin: 0; padding: 0.6rem 0.8rem; border: 1px solid var(--rule); border-radius: var(--radius); font-size: 0.88rem; list-style: none; overflow-wrap: anywhere }
 .marks li { margin: 0 }
 .marks ol { display: grid; gap: 0.2rem; margin: 0.35rem 0; padding: 0 0.6rem; border-inline-start: 2px solid var(--brass); list-style: none }
-
-.finding h3 { margin: 0 0 0.35rem; font: 600 0.9rem var(--font-sans); overflow-wrap: anywhere }

@@ -3,13 +3,14 @@ import /site/src/desk
 import /site/src/dialogs
 import /site/src/rules/board { Card, card_of }
 import /site/src/rules/comparison { PieceId }
-import /site/src/rules/grading { Finding }
+import /site/src/rules/grading
 import /site/src/rules/marks { borderline_answers }
-import /site/src/rules/questions { Focus, Question }
+import /site/src/rules/questions { Question }
 import /site/src/sitting
 import /site/src/wording
-import ./another_look { Conflict }
-import ./evidence { Evidence }
+import ./conflict { ConflictsOf }
+import ./findings { Findings }
+import ./grade_now { GradeNow }
 import ./panel { Panel }
 import ./piece_picker { PiecePicker }
 import ./stone { Stone }
@@ -67,34 +68,6 @@ view MarksOf(card: Card) {
       </li>
     }
   </ul>
-}
-
-pub view GradeNow(id: PieceId, hunch: Int? = none) {
-  fn take_up() {
-    dialogs.close()
-    sitting.take_up(Focus { piece: id, hunch })
-  }
-
-  if questions.placing(desk.survey, id) is not none {
-    <button class="primary" on.click={take_up()}>"Grade it now"</button>
-  }
-}
-
-pub view ConflictsOf(id: PieceId) {
-  for at, circle in desk.survey.conflicts key at {
-    if circle.any(link => link.comparison.involves(id)) {
-      <Conflict circle={circle} on.look_again={dialogs.close()}/>
-    }
-  }
-}
-
-pub view Findings(findings: [Finding]) {
-  for at, finding in findings key at {
-    <section class="finding">
-      <h3>{wording.finding(desk.tray, finding)}</h3>
-      <Evidence chain={finding.chain} on.look_again={dialogs.close()}/>
-    </section>
-  }
 }
 
 view CompareWith(id: PieceId) {

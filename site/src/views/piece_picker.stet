@@ -5,6 +5,7 @@ import /site/src/rules/board { card_of }
 import /site/src/rules/comparison { PieceId }
 import /site/src/rules/search { matching }
 import /site/src/wording
+import ./choice { Choice }
 import ./stone { Stone }
 
 pub view PiecePicker(label: Str, choices: [PieceId], on.pick: PieceId) {
@@ -28,15 +29,4 @@ pub view PiecePicker(label: Str, choices: [PieceId], on.pick: PieceId) {
       view row(id) { <Choice id={id}/> }
     </combobox.Combobox>
   </label>
-}
-
-pub view Choice(id: PieceId) {
-  card = card_of(desk.survey, id) else return
-
-  <span class="choice">
-    <Stone card={card}/>
-    <b>{card.piece.label}</b>
-    " "
-    <small>{wording.standing(desk.tray, card.standing)}</small>
-  </span>
 }
