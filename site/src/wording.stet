@@ -1,5 +1,5 @@
 // The phrases that several parts of the page share.
-import ./rules/comparison { Comparison, Occasion, PieceId }
+import ./rules/comparison { Comparison, Occasion, PieceId, Verdict }
 import ./rules/grading { Finding, Standing }
 import ./rules/marks { Marks }
 import ./rules/tray { Tray }
@@ -43,15 +43,15 @@ pub fn reference(tray: Tray, slot: Int) -> Text {
   tray.pieces[tray.references[slot] else panic("only a filled slot is named")].label
 }
 
+pub table relation(verdict: Verdict) -> Str {
+  :left_clearer  => "is clearer than"
+  :alike         => "looks the same as"
+  :right_clearer => "is cloudier than"
+}
+
 // Says a comparison from the side of its left piece, as in "BA-41 is cloudier than BA-12".
 pub fn judgment(tray: Tray, made: Comparison) -> Text {
-  relation = match made.verdict {
-    :left_clearer => "is clearer than"
-    :alike => "looks the same as"
-    :right_clearer => "is cloudier than"
-  }
-
-  "{tray.pieces[made.left].label} {relation} {tray.pieces[made.right].label}"
+  "{tray.pieces[made.left].label} {relation(made.verdict)} {tray.pieces[made.right].label}"
 }
 
 pub table occasion(shown: Occasion) -> Str {

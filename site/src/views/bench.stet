@@ -60,6 +60,18 @@ view Asking(question: Question) {
   }
 }
 
+// The bench says what's wrong with the ladder both beside a question and when it's idle.
+const out_of_order = "The ladder is out of order"
+const rule_of_order = "Each reference has to be clearer than the next."
+
+fn missing_reference(slot: Int) -> Text {
+  "A piece has yet to mark the line between {wording.boundary(desk.tray, slot)}."
+}
+
+view ChooseReference(slot: Int, ...button) {
+  <button on.click={dialogs.open(:reference(slot))} ...>"Choose it"</button>
+}
+
 // The bench goes on asking what it can, which would otherwise make the ladder look finished.
 view UnfinishedSetup() {
   if desk.tray.references.find(none) is some(slot) {
@@ -67,14 +79,14 @@ view UnfinishedSetup() {
     <div class="setup">
       <p>
         <b>"{vacant.with_noun("line has", "lines have")} no reference. "</b>
-        "A piece has yet to mark the line between {wording.boundary(desk.tray, slot)}."
+        {missing_reference(slot)}
       </p>
-      <button class="small" on.click={dialogs.open(:reference(slot))}>"Choose it"</button>
+      <ChooseReference class="small" slot={slot}/>
     </div>
   }
   if not desk.wrong_gaps.is_empty() {
     <div class="setup">
-      <p><b>"The ladder is out of order. "</b> "Each reference has to be clearer than the next."</p>
+      <p><b>"{out_of_order}. "</b> {rule_of_order}</p>
     </div>
   }
 }
@@ -128,13 +140,13 @@ view Idle() {
       <p>"Look again at one of them, or withdraw the one that you doubt."</p>
     } else if not desk.wrong_gaps.is_empty() {
       <Icon name={icons.arrow_left_right}/>
-      <h2>"The ladder is out of order"</h2>
-      <p>"Each reference has to be clearer than the next."</p>
+      <h2>{out_of_order}</h2>
+      <p>{rule_of_order}</p>
     } else if desk.tray.references.find(none) is some(slot) {
       <Icon name={icons.milestone}/>
       <h2>"Choose your references"</h2>
-      <p>"A piece has yet to mark the line between {wording.boundary(desk.tray, slot)}."</p>
-      <button class="primary" on.click={dialogs.open(:reference(slot))}>"Choose it"</button>
+      <p>{missing_reference(slot)}</p>
+      <ChooseReference class="primary" slot={slot}/>
     } else if not desk.board.ungraded.is_empty() {
       <Icon name={icons.hourglass}/>
       <h2>"Nothing more can be asked"</h2>

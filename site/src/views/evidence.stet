@@ -21,7 +21,9 @@ pub view Evidence(chain: [Link], on.look_again) {
 
 view EvidenceRow(link: Link, on.look_again) {
   made = link.comparison
-  relation = if link.is_strict() { "is clearer than" } else { "looks the same as" }
+
+  // A link names the clearer piece first, whichever side of the bench that was on.
+  relation = wording.relation(if link.is_strict() { :left_clearer } else { :alike })
 
   <li>
     <span class="pair"><Chip id={link.from}/><Chip id={link.to}/></span>
