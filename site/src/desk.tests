@@ -1,7 +1,7 @@
 // A whole sitting at the page, beside a plain model of the log and the grades.
 import json
 import random
-import test_tabs { BrowserTab, css, open_tab, wait }
+import test_tabs { BrowserTab, css, wait }
 import ./helpers { add_pieces, answer, column, open_empty, pick, restore_backup, ungraded }
 import ./rules/comparison { Verdict }
 import ./rules/helpers as rules

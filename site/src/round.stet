@@ -5,7 +5,6 @@ import ./dialogs
 import ./history { Retraced }
 import ./line
 import ./rules/questions { Question }
-import ./saving
 
 var is_open = false
 

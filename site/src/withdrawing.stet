@@ -1,7 +1,6 @@
 // Takes the clicks on Withdraw and Restore. Once one has done its work, the button under the
 // pointer is often another answer's, or its own opposite, so the rest of a double click mustn't
 // count.
-import ./desk
 import ./saving
 
 const double_click_ms = 500.0

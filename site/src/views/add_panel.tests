@@ -1,4 +1,4 @@
-import test_tabs { BrowserTab, css, open_tab, role }
+import test_tabs { css, role }
 import /site/src/helpers {
   add_pieces, answer, column, open_empty, pick, prompt, saved_tray, ungraded,
 }

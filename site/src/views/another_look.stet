@@ -5,7 +5,6 @@ import /site/src/dialogs
 import /site/src/rules/chains { is_strict }
 import /site/src/rules/ladder { Gap }
 import /site/src/saving
-import /site/src/wording
 import ./concern { Concern }
 import ./conflict { Conflict }
 import ./evidence { Evidence }

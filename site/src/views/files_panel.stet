@@ -4,7 +4,6 @@ import json
 import uploads
 import widgets/dialog
 import widgets/toasts
-import /site/src/desk
 import /site/src/dialogs
 import /site/src/report
 import /site/src/rules/survey { Survey }

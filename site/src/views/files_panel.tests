@@ -1,5 +1,5 @@
 import json
-import test_tabs { BrowserTab, css, open_tab }
+import test_tabs { BrowserTab, css }
 import /site/src/helpers {
   backup_from, choose_backup, column, open_empty, open_on, open_own, open_with, prompt,
   restore_backup, spreadsheet, store, stored, tray_of_twelve,

@@ -1,4 +1,4 @@
-import test_tabs { css, open_tab, wait }
+import test_tabs { css, wait }
 import /site/src/helpers { answer, open_with, pick }
 
 with test_tabs

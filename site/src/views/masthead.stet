@@ -1,6 +1,5 @@
 import icons { Icon }
 import /site/src/commands
-import /site/src/desk
 import /site/src/dialogs
 import /site/src/history
 import /site/src/round

@@ -1,12 +1,9 @@
 // A field for finding a piece by its label or its note.
 import widgets/combobox
 import /site/src/desk
-import /site/src/rules/board { card_of }
 import /site/src/rules/comparison { PieceId }
 import /site/src/rules/search { matching }
-import /site/src/wording
 import ./choice { Choice }
-import ./stone { Stone }
 
 pub view PiecePicker(label: Str, choices: [PieceId], on.pick: PieceId) {
   var search = ""
