@@ -7,9 +7,10 @@ import ./rules/comparison { Verdict }
 import ./saving
 import ./sitting
 
-pub type Order = answer(Verdict) | postpone | find | undo | redo | help
+// What she means by a key.
+pub type Intent = answer(Verdict) | postpone | find | undo | redo | help
 
-pub const all: List<Command<Order>> = [
+pub const all: List<Command<Intent>> = [
   Command { id: :answer(:left_clearer), label: "The left piece is clearer", keys: "1" },
   Command { id: :answer(:alike), label: "They look the same", keys: "2" },
   Command { id: :answer(:right_clearer), label: "The right piece is clearer", keys: "3" },
@@ -23,8 +24,8 @@ pub const all: List<Command<Order>> = [
 var listener = shortcuts.Listener()
 
 pub fn press(key: KeyEvent) {
-  order = @listener.press(key, all) else return
-  match order {
+  intent = @listener.press(key, all) else return
+  match intent {
     // A key that's held down would go on to answer for pairs that she hasn't seen.
     :answer(verdict) => if not key.repeat { sitting.answer(verdict) }
     :postpone => sitting.postpone()

@@ -1,4 +1,4 @@
-// The ticket's cases, and the rest of what a round does.
+// A round of checks: what it asks, what it hides, how it ends, and what Undo does to it.
 import json
 import test_tabs { BrowserTab, css, open_tab, wait }
 import ./helpers {

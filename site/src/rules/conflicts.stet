@@ -28,7 +28,8 @@ pub fn is_disputed(conflicts: [Chain], one: PieceId, other: PieceId) -> Bool {
 }
 
 // Reads the links in the order that they were made, and sets aside each that would close a circle.
-// So one slip makes one conflict, and doesn't spread to all that is judged after it.
+// No later circle is traced through a link that was set aside. A slip that was accepted can still
+// be in several conflicts, if several later answers contradict it.
 pub fn find_conflicts(links: [Link]) -> List<Chain> {
   claim every circle in result { is_circle(circle, links) }
   claim if result.is_empty() { has_no_circle(links) }

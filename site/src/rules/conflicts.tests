@@ -18,8 +18,13 @@ test "a circle is a conflict, which lists just the comparisons on it" {
   expect conflicts_in("1=2 2=3 1<3") == [[2, 1, 3]]
 }
 
-test "one slip is one conflict, however often it's made and whatever follows" {
+test "giving a troublesome answer again, or building on it, adds no conflict" {
   expect conflicts_in("1<2 2<1 1>2 1<3 3<2") == [[1, 2]]
+}
+
+test "one slip is in several conflicts if several later answers contradict it" {
+  expect conflicts_in("1<2 2<3 3<4 5<1 5>2 5>3 5>4").map(circle => circle.has(4))
+    == [true, true, true]
 }
 
 test "an answer that's given again is no conflict, unless it changes to or from a tie" {

@@ -9,8 +9,9 @@ import ./tray { FormerPlace, LadderChange, Tray, is_carried_out }
 
 pub data Rung { slot: Int, id: PieceId }
 
-// `wrong` has the evidence that the upper reference is at least as clear as the lower.
-pub type Order = confirmed | unchecked | disputed | wrong(Chain)
+// What the comparisons show of the order of two references. `wrong` has the evidence that the upper
+// one is at least as clear as the lower.
+pub type Order = right | unchecked | disputed | wrong(Chain)
 
 // Two references, of which the lower one is meant to be the clearer.
 pub data Gap { lower: Rung, upper: Rung, order: Order }
@@ -54,14 +55,13 @@ pub fn gaps(survey: Survey) -> List<Gap> {
 }
 
 fn order_of(survey: Survey, lower: Rung, upper: Rung) -> Order {
-  claim (result == :confirmed)
-    == any chain: Chain { survey.shows_beyond(chain, lower.slot, upper.id) }
+  claim (result == :right) == any chain: Chain { survey.shows_beyond(chain, lower.slot, upper.id) }
   claim if result is :wrong(chain) { survey.shows_within(chain, lower.slot, upper.id) }
   claim if result is :unchecked | :disputed {
     every chain: Chain { not survey.shows_within(chain, lower.slot, upper.id) }
   }
 
-  if survey.beyond(lower.slot, upper.id) is not none { return :confirmed }
+  if survey.beyond(lower.slot, upper.id) is not none { return :right }
   if survey.within(lower.slot, upper.id) is some(chain) { return :wrong(chain) }
   if is_disputed(survey.conflicts, lower.id, upper.id) { :disputed } else { :unchecked }
 }

@@ -1,6 +1,6 @@
 import ./helpers { numbers, tray_with }
 
-// The ladder is confirmed. Piece 5 is Hazy, 6 is Cloudy, 7 is Opaque, and 8 and 9 are new.
+// The ladder is in order. Piece 5 is Hazy, 6 is Cloudy, 7 is Opaque, and 8 and 9 are new.
 const graded = "1<2 2<3 3<4 5>1 5<2 6>2 6<3 7>4"
 
 fn changed(take tray: Tray, change: LadderChange) -> Tray {
@@ -10,7 +10,7 @@ fn changed(take tray: Tray, change: LadderChange) -> Tray {
 
 test "the order of each two neighboring references is checked" {
   orders = gaps(Survey(tray_with("1<2 2>3"))).map(gap => gap.order)
-  expect orders[0] == :confirmed and orders[2] == :unchecked
+  expect orders[0] == :right and orders[2] == :unchecked
   expect orders[1] is :wrong(chain) and numbers(chain) == [2]
   expect gaps(Survey(tray_with("1=2")))[0].order is :wrong(_)
   expect gaps(Survey(tray_with("1<2 1>2")))[0].order == :disputed

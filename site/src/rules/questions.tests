@@ -3,7 +3,7 @@ import ./helpers { honest_verdict, tray_with }
 import ./marks { marks_of }
 import ./piece { Piece }
 
-const confirmed = "1<2 2<3 3<4"
+const in_order = "1<2 2<3 3<4"
 
 fn first_question(tray: Tray, focus: Focus? = none) -> (PieceId, PieceId, Purpose)? {
   question = try agenda(Survey(tray), focus).first()
@@ -12,37 +12,36 @@ fn first_question(tray: Tray, focus: Focus? = none) -> (PieceId, PieceId, Purpos
 
 test "the ladder is checked first, and then each piece starts in the middle" {
   expect first_question(tray_with("")) == (1, 2, :check_ladder)
-  expect first_question(tray_with(confirmed)) == (5, 3, :place)
+  expect first_question(tray_with(in_order)) == (5, 3, :place)
 }
 
 test "the piece in hand is finished first, even if a repeat is due" {
-  expect first_question(tray_with("{confirmed} 5>4 8<3")) == (8, 2, :place)
+  expect first_question(tray_with("{in_order} 5>4 8<3")) == (8, 2, :place)
 }
 
 test "a hunch is tested against the two references of its grade" {
   focus = Focus { piece: 7, hunch: 1 }
-  expect first_question(tray_with(confirmed), focus) == (7, 2, :place)
-  expect first_question(tray_with("{confirmed} 7<2"), focus) == (7, 1, :place)
+  expect first_question(tray_with(in_order), focus) == (7, 2, :place)
+  expect first_question(tray_with("{in_order} 7<2"), focus) == (7, 1, :place)
 }
 
 test "once a hunch has proved wrong, the halving resumes" {
-  expect first_question(tray_with("{confirmed} 7>1"), Focus { piece: 7, hunch: 0 })
-    == (7, 3, :place)
+  expect first_question(tray_with("{in_order} 7>1"), Focus { piece: 7, hunch: 0 }) == (7, 3, :place)
 }
 
 test "after five answers an older one is repeated, with its sides swapped" {
-  expect first_question(tray_with("{confirmed} 5>4")) == (6, 3, :place)
-  expect first_question(tray_with("{confirmed} 5>4 6<1")) is some((2, 1, :repeat) | (3, 2, :repeat))
+  expect first_question(tray_with("{in_order} 5>4")) == (6, 3, :place)
+  expect first_question(tray_with("{in_order} 5>4 6<1")) is some((2, 1, :repeat) | (3, 2, :repeat))
 }
 
 test "a new reference is compared with the old one before anything else" {
-  var tray = tray_with("{confirmed} 5>4")
+  var tray = tray_with("{in_order} 5>4")
   ladder.apply(edit tray, :set_reference(0, 9))
   expect first_question(tray) == (1, 9, :place)
 }
 
 test "nothing is asked about a piece that's away" {
-  var tray = tray_with("{confirmed} 5>4 6<1")
+  var tray = tray_with("{in_order} 5>4 6<1")
   away = each(1..=9)
   tray.describe_piece(away, Piece { label: "Lent", is_away: true })
   questions = agenda(Survey(tray), none)
@@ -51,7 +50,7 @@ test "nothing is asked about a piece that's away" {
 }
 
 test "steadiness counts the repeats that agreed" {
-  var tray = tray_with(confirmed)
+  var tray = tray_with(in_order)
   tray.record(2, 1, :right_clearer, :repeat)
   tray.record(3, 2, :alike, :repeat)
   tray.record(3, 2, :right_clearer, :second_look)
@@ -116,7 +115,7 @@ fn checks_for(tray: Tray) -> List<(PieceId, PieceId)> {
   checks(tray, marks_of(Survey(tray))).map(asked => (asked.left, asked.right))
 }
 
-const tray_a = "{confirmed} 5>2 5<3 6<1 7>1 7<2"
+const tray_a = "{in_order} 5>2 5<3 6<1 7>1 7<2"
 
 test "checks go by reference, clearest first, and then by when the pieces were added" {
   expect checks_for(tray_with(tray_a)) == [(6, 1), (7, 1), (5, 2), (7, 2), (5, 3)]
@@ -155,8 +154,8 @@ test "honest checks confirm every grade, and change none" (pieces: [Cloudiness; 
 }
 
 test "a pair is asked once more if a conflict takes away the chain that its check backed up" {
-  expect checks_for(tray_with("{confirmed} 5=3 6=3 5>2")) == [(6, 2), (5, 3), (6, 3)]
-  expect checks_for(tray_with("{confirmed} 5=3 6=3 5>2 6<2")) == [(5, 2), (5, 3)]
+  expect checks_for(tray_with("{in_order} 5=3 6=3 5>2")) == [(6, 2), (5, 3), (6, 3)]
+  expect checks_for(tray_with("{in_order} 5=3 6=3 5>2 6<2")) == [(5, 2), (5, 3)]
 }
 
 test "a round ends, with no pair asked more than twice, however carelessly it's answered" (

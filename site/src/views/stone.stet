@@ -98,9 +98,11 @@ fn cloudiness_on_board(card: Card) -> F64? {
   }
 }
 
+type Point = (F64, F64)
+
 // Points that go once round the middle of the picture. The same seed always gives the same ones.
-fn scatter(seed: Int, count: Int, spread: F64) -> List<(F64, F64)> {
-  var dice = random.new(u64.wrap(seed)), points = List<(F64, F64)>()
+fn scatter(seed: Int, count: Int, spread: F64) -> List<Point> {
+  var dice = random.new(u64.wrap(seed)), points = List<Point>()
   for at in 0..count {
     angle = (F64(at) + 0.7 * dice.float()) / F64(count) * 6.283
     radius = spread - 0.14 + 0.28 * dice.float()
@@ -114,14 +116,14 @@ fn outline(seed: Int) -> Text {
   points = scatter(seed, corners, spread: 0.9)
 
   // Each corner pulls on a curve that joins the middles of its two sides.
-  var path = "M{halfway(points[corners - 1], points[0])}"
+  var path = "M{printed(halfway(points[corners - 1], points[0]))}"
   for at, point in points {
-    path.add(" Q{halfway(point, point)} {halfway(point, points[(at + 1) % corners])}")
+    path.add(" Q{printed(point)} {printed(halfway(point, points[(at + 1) % corners]))}")
   }
 
   path + "Z"
 }
 
-fn halfway(one: (F64, F64), other: (F64, F64)) -> Text {
-  "{((one.0 + other.0) / 2.0).to_fixed(1)} {((one.1 + other.1) / 2.0).to_fixed(1)}"
-}
+fn halfway(one: Point, other: Point) -> Point { ((one.0 + other.0) / 2.0, (one.1 + other.1) / 2.0) }
+
+fn printed(point: Point) -> Text { "{point.0.to_fixed(1)} {point.1.to_fixed(1)}" }
