@@ -10,16 +10,14 @@ pub fn read_pieces(tray: Tray, text: Str, tint: Tint) -> List<Piece> {
   var pieces = List<Piece>(), seen = Set<Text>(), unread = text
   while not unread.is_empty() {
     start = text.size - unread.size
-    (quoted, after_quotes) = cut_quoted_label(unread) else (Text(""), unread)
-    (row, later_rows) = cut_row(after_quotes)
+    (row, later_rows) = cut_row(unread)
     unread = later_rows
-    if unicode.trim(quoted + row).is_empty() { continue }
-    (before, after) = cut_note(row)
-    label = read_name(quoted + before) else fail Problem.no_label(line_at(text, start))
+    if row.is_blank { continue }
+    label = read_name(row.label) else fail Problem.no_label(line_at(text, start))
     if tray.find_label(label) is not none { fail Problem.label_taken(label) }
     if seen.has(unicode.name_key(label)) { fail Problem.listed_twice(label) }
     seen.add(unicode.name_key(label))
-    pieces.push(Piece { label, tint, note: on_one_line(after else "") })
+    pieces.push(Piece { label, tint, note: on_one_line(row.note) })
   }
 
   if pieces.is_empty() { fail Problem.nothing_listed }
@@ -28,8 +26,39 @@ pub fn read_pieces(tray: Tray, text: Str, tint: Tint) -> List<Piece> {
 
 fn line_at(text: [u8], at: Int) -> Int { text[..at].count(byte => byte == '\n') + 1 }
 
-fn cut_note(row: Str) -> (Str, Str?) {
-  row.cut(if row.has('\t') { '\t' } else { ',' })
+// One piece as it was typed, but without a spreadsheet's quotes.
+data Row { label: Text, note: Text, is_blank: Bool }
+
+// The first row, and the rows after it.
+fn cut_row(text: Str) -> (Row, Str) {
+  (label, after_label) = cut_label(text)
+  (rest, later_rows) = cut_rest_of_row(after_label)
+  note = rest.strip_prefix("	") else rest.strip_prefix(",") else ""
+  is_blank = unicode.trim(label).is_empty() and unicode.trim(rest).is_empty()
+  (Row { label, note, is_blank }, later_rows)
+}
+
+// The label that `text` begins with, and all that follows it. Quotes come off only if they're round
+// the whole of it.
+fn cut_label(text: Str) -> (Text, Str) {
+  if cut_opening_quotes(text) is some((inside, after_quotes)) {
+    (padding, rest) = cut_at_note(after_quotes)
+    if padding.chars.all(is_padding) { return (inside + padding, rest) }
+  }
+
+  (label, rest) = cut_at_note(text)
+  (label, rest)
+}
+
+// Cuts before the line's first tab, or its first comma if it has no tab, or else at its end.
+fn cut_at_note(text: Str) -> (Str, Str) {
+  (cell, rest) = cut_cell(text)
+  at = if rest.starts_with("	") { cell.size } else { cell.cut(',').0.size }
+  (text[..at], text[at..])
+}
+
+fn cut_cell(text: Str) -> (Str, Str) {
+  unicode.split_prefix_where(text, letter => not ends_cell(letter))
 }
 
 fn on_one_line(note: Str) -> Text {
@@ -38,15 +67,12 @@ fn on_one_line(note: Str) -> Text {
 
 // What's inside a label that's wholly in quotes, as it is when a spreadsheet's cell is pasted.
 pub fn unquoted(label: Str) -> Text? {
-  (inside, rest) = try cut_quoted_label(label)
+  (inside, rest) = try cut_opening_quotes(label)
   if read_name(rest) is none { inside } else { none }
 }
 
-// The label that `text` begins with, if that's wholly in quotes, and all that follows it.
-fn cut_quoted_label(text: Str) -> (Text, Str)? {
-  (label, rest) = try cut_quoted(unicode.split_prefix_where(text, is_padding).1)
-  (row, _) = cut_row(rest)
-  if cut_note(row).0.chars.all(is_padding) { (label, rest) } else { none }
+fn cut_opening_quotes(text: Str) -> (Text, Str)? {
+  cut_quoted(unicode.split_prefix_where(text, is_padding).1)
 }
 
 // What tidying drops from the ends of a label. She can't see it, so it doesn't undo the quotes.
@@ -57,10 +83,10 @@ fn is_padding(letter: Char) -> Bool {
 fn ends_cell(letter: Char) -> Bool { letter is '\t' | '\n' }
 
 // The rest of a row, and the rows after it. A line break inside a quoted note doesn't end the row.
-fn cut_row(text: Str) -> (Text, Str) {
+fn cut_rest_of_row(text: Str) -> (Text, Str) {
   var row = "", unread = text
   loop {
-    (cell, rest) = unicode.split_prefix_where(unread, letter => not ends_cell(letter))
+    (cell, rest) = cut_cell(unread)
     row.add(cell)
     next_cell = rest.strip_prefix("\t") else return (row, rest.strip_prefix("\n") else rest)
     (note, after_note) = cut_quoted_note(next_cell) else (Text(""), next_cell)
