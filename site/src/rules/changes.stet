@@ -35,11 +35,6 @@ pub fn changed(before: Tray, change: Change) -> Tray {
     }
   }
 
-  // A check keeps every earlier comparison just as it was, even one that it contradicts.
-  claim if succeeds and change is :record(_, _, _, :check) {
-    every i, made in before.comparisons { result.comparisons[i] == made }
-  }
-
   // A comparison names its pieces by id, so no change may touch a card that it isn't about.
   claim if succeeds {
     match change {

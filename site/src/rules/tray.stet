@@ -144,13 +144,6 @@ pub fn Tray.delete_piece(edit self, id: PieceId) {
   @unsettled.retain((other, _) => other != id)
 }
 
-// This is `keeps_answers`, but with no comparison restored.
-pub spec fn keeps_log(before: [Comparison], after: [Comparison]) -> Bool {
-  before.size <= after.size and every i, made in before {
-    after[i] == made or after[i] == Comparison { ..made, is_withdrawn: true }
-  }
-}
-
 // Whether one answer has been added, and has withdrawn just what it should. For a second look,
 // that's each answer for its pair that disagrees with it, and for any other it's nothing.
 pub spec fn overrules(before: [Comparison], after: [Comparison]) -> Bool {
@@ -163,17 +156,12 @@ pub spec fn overrules(before: [Comparison], after: [Comparison]) -> Bool {
 
 pub fn Tray.record(edit self, left: PieceId, right: PieceId, verdict: Verdict, occasion: Occasion) {
   claim succeeds == (left != right and @pieces.has(left) and @pieces.has(right))
-  claim keeps_log(old @comparisons, @comparisons)
   claim if succeeds {
     @comparisons.last()
       == Comparison { number: old @comparisons.size + 1, left, right, verdict, occasion }
   }
 
-  // Only a second look withdraws anything, and only the other answers for its own pair.
-  claim every i, made in old @comparisons {
-    @comparisons[i] == made or (occasion == :second_look and made.is_between(left, right))
-  }
-
+  // Tray's own claim, `keeps_answers`, says that nothing else about an earlier answer changes.
   claim if fails { identical(self, old self) } else { overrules(old @comparisons, @comparisons) }
 
   if left == right or not @pieces.has(left) or not @pieces.has(right) { fail Refusal.no_such_piece }
@@ -248,13 +236,6 @@ pub fn Tray.change_ladder(edit self, change: LadderChange) {
   claim @comparisons == old @comparisons and identical(@pieces, old @pieces)
   claim succeeds == (old self).allows(change)
   claim if fails { identical(self, old self) } else { is_carried_out(old self, change, self) }
-  claim if change is :set_reference(slot, some(id)) {
-    if 0 <= slot < @references.size and @pieces.has(id) and not (old self).is_reference(id) {
-      succeeds
-        and @references[slot] == id
-        and every i, reference in old @references { i == slot or @references[i] == reference }
-    }
-  }
 
   slots = @references.size
   match change {
