@@ -3,8 +3,8 @@
 import ./desk
 import ./dialogs
 import ./history { Retraced }
-import ./line
 import ./rules/questions { Question }
+import ./turns
 
 var is_open = false
 
@@ -29,7 +29,7 @@ pub fn start() {
 
 pub fn stop() {
   @is_open = false
-  line.forget(question => question.is_check())
+  turns.forget(question => question.is_check())
 }
 
 // Undoing or redoing any change but a check ends the round, since she couldn't see what it did.
@@ -37,7 +37,7 @@ pub fn follow_undo(undone: Retraced) {
   match undone {
     :nothing => {}
     :check(made) => {
-      line.put_first(Question { left: made.left, right: made.right, purpose: :check_grade })
+      turns.put_first(Question { left: made.left, right: made.right, purpose: :check_grade })
       if not @is_open { start() }
     }
     :other_change => stop()
@@ -47,7 +47,7 @@ pub fn follow_undo(undone: Retraced) {
 pub fn follow_redo(redone: Retraced) {
   match redone {
     :nothing => {}
-    :check(_) => line.put_first(none)
+    :check(_) => turns.put_first(none)
     :other_change => stop()
   }
 }

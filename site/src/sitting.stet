@@ -1,13 +1,13 @@
 // What the page is asking now. This follows from the tray, and from a few wishes of the grader's
 // that last only until the page is closed.
 import ./desk
-import ./line
 import ./requests
 import ./round
 import ./rules/comparison { Comparison, PieceId, Verdict }
 import ./rules/grading { standing_of }
 import ./rules/questions { Focus, Question }
 import ./saving
+import ./turns
 
 // The next pair appears under the same buttons, so a double click mustn't answer that too.
 const pause_after_answer = 350ms
@@ -30,7 +30,7 @@ live waiting: List<Question> = if round.is_on {
   questions.agenda(desk.survey, @focus)
 }
 
-pub live question = line.next_of(@waiting)
+pub live question = turns.next_of(@waiting)
 pub live is_requested = requests.question is some(wanted) and @question == wanted
 pub live can_postpone = @waiting.size > 1
 
@@ -77,7 +77,7 @@ pub action answer(verdict: Verdict) {
   if not saving.change(:record(asked.left, asked.right, verdict, asked.occasion())) { return }
   @answered_number = desk.tray.comparisons.size
   requests.note_answer(asked, @answered_number, was_requested)
-  line.forget(other => other == asked)
+  turns.forget(other => other == asked)
   await sleep(pause_after_answer)
 }
 
@@ -93,7 +93,7 @@ pub action start_round() {
 pub fn postpone() {
   if @is_requested { return requests.cancel() }
   asked = copy @question else return
-  line.put_last(asked)
+  turns.put_last(asked)
 }
 
 pub fn request(wanted: Question) {
@@ -114,7 +114,7 @@ pub fn take_up(wanted: Focus) {
     hunch: wanted.hunch.map(grade => Text(desk.tray.grades[grade])),
   }
 
-  line.forget(other => other.left == wanted.piece)
+  turns.forget(other => other.left == wanted.piece)
   Window.focus("bench")
 }
 
@@ -122,6 +122,6 @@ pub fn take_up(wanted: Focus) {
 pub fn start_afresh() {
   (@taken_up, @answered_number) = (none, 0)
   requests.clear()
-  line.forget(_ => true)
+  turns.forget(_ => true)
   round.stop()
 }
